@@ -1,0 +1,61 @@
+// An animation: its tiles, and the frames that are laid out from them.
+
+// These two keep every packet within one unfragmented datagram.
+pub const max_tile_pixels = 400
+pub const max_cells = 1200
+
+pub const max_slots = 256  // A layout names each slot in one byte.
+
+pub type Side = Int where 1 <= it <= max_cells
+pub type Beats = u16 where it >= 1  // A beat lasts for one frame at the chosen speed.
+pub type TileId = Size              // A position in an animation's `tiles`.
+pub type Pixels = List<u8>          // Red, green and blue for each pixel, row by row.
+
+pub data Shape { tile_width: Side, tile_height: Side, columns: Side, rows: Side }
+
+pub fn Shape.tile_bytes(self) -> Int { 3 * @tile_width * @tile_height }
+
+pub fn Shape.cell_count(self) -> Int { @columns * @rows }
+
+// `tiles` lists each of the frame's tiles once, and each cell is a position in that list.
+pub data Frame { tiles: List<TileId>, cells: List<u8>, beats: Beats }
+  where every cell in cells { cell < tiles.size }
+
+// Takes the tile in each cell. Returns none if there are more different ones than any panel holds.
+pub fn Frame.of(cell_tiles: [TileId], beats: Beats) -> Frame? {
+  var tiles = List<TileId>(), cells = List<u8>()
+  for tile in cell_tiles {
+    position = tiles.find(tile) else tiles.size
+    cells.push(try u8.of(position))
+    if position == tiles.size { tiles.push(tile) }
+  }
+
+  Frame { tiles, cells, beats }
+}
+
+pub type Animation {
+  pub readonly shape: Shape,
+  pub readonly tiles: List<Pixels>,
+  pub readonly frames: List<Frame>,
+}
+
+pub fn Animation.new(
+  shape: Shape,
+  take tiles: List<Pixels>,
+  take frames: List<Frame>,
+) -> Animation {
+  Animation { shape, tiles, frames }
+}
+
+// A frame stays on screen while the next one's tiles are loaded, so the two have to fit together.
+pub fn Animation.slots_needed_for(self, number: Size) -> Int {
+  tiles = @frames[number].tiles
+  if number == 0 { return tiles.size }
+  tiles.size + @frames[number - 1].tiles.count(tile => not tiles.has(tile))
+}
+
+pub fn Animation.slots_needed(self) -> Int {
+  var most = 0
+  for number in 0..@frames.size { most = max(most, @slots_needed_for(number)) }
+  most
+}

@@ -1,0 +1,133 @@
+// Reads an animation from its text, whose format README.md describes.
+import codec
+import ./animation { Animation, Beats, Frame, Pixels, Shape, Side, TileId }
+
+pub table Problem | message: LogLine {
+  bad_tile_size   | "expected `tile-size WIDTH HEIGHT`, with 1 to 400 pixels in all"
+  bad_grid        | "expected `grid COLUMNS ROWS`, with 1 to 1200 cells in all"
+  unknown_line    | "expected `color CHARACTER RRGGBB`, `tile NAME` or `frame [BEATS]`"
+  bad_color       | "a color is one character and six hex digits"
+  bad_beats       | "a frame lasts for 1 to 65535 beats"
+  defined_twice   | "that name is already defined"
+  wrong_width     | "this row is too long or too short"
+  missing_rows    | "the file ends before the last row"
+  unknown_color   | "this row has a color that isn't defined above"
+  unknown_tile    | "this row has a tile that isn't defined above"
+  too_many_tiles  | "this frame has more than 256 different tiles"
+  no_frames       | "the animation has no frames"
+}
+
+pub data Mistake { line_number: Size, problem: Problem }
+
+Mistake is Shown {
+  fn text(self) -> LogLine { "line {@line_number}: {@problem.message}" }
+}
+
+type Lines { all: List<Str>, taken: Size = 0 }
+
+fn Lines.mistake(self, problem: Problem) -> Mistake {
+  Mistake { line_number: max(@taken, 1), problem }
+}
+
+// A row is taken as it is, since a row of pixels may well begin with a `#`.
+fn Lines.next_row(edit self) -> Str {
+  row = @all.get(@taken) else fail @mistake(:missing_rows)
+  @taken += 1
+  row.trim()
+}
+
+// Skips blank lines and comments. Returns no words at the end of the text.
+fn Lines.next_words(edit self) -> List<Str> {
+  while @all.get(@taken) is some(line) {
+    @taken += 1
+    if not line.is_blank() and not line.trim().starts_with("#") { return line.words().list() }
+  }
+
+  []
+}
+
+fn parse_sides(words: [Str], keyword: Str, max_area: Int) -> (Side, Side)? {
+  [first, across, down] = words else return none
+  width = try Side.of(try across.parse_digits(10))
+  height = try Side.of(try down.parse_digits(10))
+  if first == keyword and width * height <= max_area { (width, height) } else { none }
+}
+
+fn read_shape(edit lines: Lines) -> Shape {
+  (tile_width, tile_height) = parse_sides(
+    lines.next_words(),
+    "tile-size",
+    animation.max_tile_pixels,
+  ) else fail lines.mistake(:bad_tile_size)
+  (columns, rows) =
+    parse_sides(lines.next_words(), "grid", animation.max_cells) else fail lines.mistake(:bad_grid)
+  Shape { tile_width, tile_height, columns, rows }
+}
+
+fn parse_color(name: Str, digits: Str) -> (Char, Pixels)? {
+  [character] = name.char_list() else return none
+  color = try codec.from_hex(digits)
+  if color.size == 3 { (character, color) } else { none }
+}
+
+fn parse_beats(digits: Str) -> Beats? { Beats.of(try u16.of(try digits.parse_digits(10))) }
+
+fn read_tile(edit lines: Lines, shape: Shape, colors: Map<Char, Pixels>) -> Pixels {
+  var pixels = List<u8>()
+  for _ in 0..shape.tile_height {
+    row = lines.next_row()
+    if row.char_count() != shape.tile_width { fail lines.mistake(:wrong_width) }
+    for character in row.chars {
+      pixels.extend(colors.get(character) else fail lines.mistake(:unknown_color))
+    }
+  }
+
+  pixels
+}
+
+fn read_frame(edit lines: Lines, shape: Shape, names: Map<Text, TileId>, beats: Beats) -> Frame {
+  too_many_tiles = lines.mistake(:too_many_tiles)
+  var cells = List<TileId>()
+  for _ in 0..shape.rows {
+    row = lines.next_row().words().list()
+    if row.size != shape.columns { fail lines.mistake(:wrong_width) }
+    for name in row {
+      cells.push(names.get(name) else fail lines.mistake(:unknown_tile))
+    }
+  }
+
+  Frame.of(cells, beats) else fail too_many_tiles
+}
+
+pub fn parse(text: Str) -> Animation fails Mistake {
+  var lines = Lines { all: text.lines() }
+  shape = read_shape(edit lines)
+
+  // Tiles that look the same are one tile, whatever they're called, so they share a slot.
+  var ids = Map<Pixels, TileId>(), names = Map<Text, TileId>()
+  var colors = Map<Char, Pixels>(), frames = List<Frame>()
+  loop {
+    match lines.next_words() {
+      [] => break
+      ["color", name, digits] => {
+        (character, color) = parse_color(name, digits) else fail lines.mistake(:bad_color)
+        if colors.has(character) { fail lines.mistake(:defined_twice) }
+        colors[character] = color
+      }
+      ["tile", name] => {
+        if names.has(name) { fail lines.mistake(:defined_twice) }
+        new_id = ids.size
+        names[name] = ids.get_or_insert(read_tile(edit lines, shape, colors), new_id)
+      }
+      ["frame"] => frames.push(read_frame(edit lines, shape, names, 1))
+      ["frame", digits] => {
+        beats = parse_beats(digits) else fail lines.mistake(:bad_beats)
+        frames.push(read_frame(edit lines, shape, names, beats))
+      }
+      else => fail lines.mistake(:unknown_line)
+    }
+  }
+
+  if frames.is_empty() { fail lines.mistake(:no_frames) }
+  Animation.new(shape, ids.keys(), frames)
+}

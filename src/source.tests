@@ -1,0 +1,61 @@
+const header = "tile-size 2 1\ngrid 2 1\ncolor . 000000\ncolor # ff8000\ntile a\n#.\n"
+
+fn mistake_in(text: Str) -> (Int, Problem)? {
+  _ = parse(text) catch e { return (e.line_number, e.problem) }
+  none
+}
+
+test "an animation is read with its colors, tiles and beats" {
+  show = parse("# Two tiles\n\n{header}tile b\r\n  .#\n# Then\nframe\na a\nframe 30\nb  a\n")
+  expect show.shape == Shape { tile_width: 2, tile_height: 1, columns: 2, rows: 1 }
+  expect show.tiles == [[255, 128, 0, 0, 0, 0], [0, 0, 0, 255, 128, 0]]
+  expect show.frames == [
+    Frame { tiles: [0], cells: [0, 0], beats: 1 },
+    Frame { tiles: [1, 0], cells: [0, 1], beats: 30 },
+  ]
+}
+
+test "tiles that look the same share a slot" {
+  show = parse("{header}tile twin\n#.\nframe\na twin\n")
+  expect show.tiles.size == 1 and show.slots_needed() == 1
+}
+
+test "neighboring frames need their slots together" {
+  show = parse("{header}tile b\n..\ntile c\n##\nframe\na b\nframe\nb c\nframe\nc c\n")
+  expect List.filled_by(3, number => show.slots_needed_for(number)) == [2, 3, 2]
+  expect show.slots_needed() == 3
+}
+
+test mistake_in {
+  ""                            => (1, :bad_tile_size)
+  "grid 2 2"                    => (1, :bad_tile_size)
+  "tile-size 0 4"               => (1, :bad_tile_size)
+  "tile-size 21 20"             => (1, :bad_tile_size)
+  "tile-size 20 20\ngrid 40 31" => (2, :bad_grid)
+  "tile-size 20 20\ngrid 40 30" => (2, :no_frames)
+  "{header}play a"              => (7, :unknown_line)
+  "{header}color xy 000000"     => (7, :bad_color)
+  "{header}color x 0000"        => (7, :bad_color)
+  "{header}color . 111111"      => (7, :defined_twice)
+  "{header}tile a\n.."          => (7, :defined_twice)
+  "{header}tile b\n..."         => (8, :wrong_width)
+  "{header}tile b\n.x"          => (8, :unknown_color)
+  "{header}frame"               => (7, :missing_rows)
+  "{header}frame\na"            => (8, :wrong_width)
+  "{header}frame\na b"          => (8, :unknown_tile)
+  "{header}frame 0\na a"        => (7, :bad_beats)
+  "{header}frame 65536\na a"    => (7, :bad_beats)
+  "{header}frame 65535\na a"    => none
+}
+
+test "a frame may have 256 different tiles, and no more" {
+  count = each(256, 257)
+  var text = "tile-size 9 1\ngrid {count} 1\ncolor 0 000000\ncolor 1 ffffff\n", row = ""
+  for tile in 0..count {
+    text.add("tile {tile}\n{tile.to_radix(2, 9)}\n")
+    row.add("{tile} ")
+  }
+
+  expected: (Int, Problem)? = if count == 256 { none } else { (519, :too_many_tiles) }
+  expect mistake_in("{text}frame\n{row}") == expected
+}
