@@ -12,6 +12,7 @@ pub type TileId = Size              // A position in an animation's `tiles`.
 pub type Pixels = List<u8>          // Red, green and blue for each pixel, row by row.
 
 pub data Shape { tile_width: Side, tile_height: Side, columns: Side, rows: Side }
+  where tile_width * tile_height <= max_tile_pixels, columns * rows <= max_cells
 
 pub fn Shape.tile_bytes(self) -> Int { 3 * @tile_width * @tile_height }
 

@@ -112,13 +112,14 @@ pub fn encode_to_server(token: u64, message: ToServer) -> List<u8> {
 }
 
 fn decode_welcome(bytes: [u8]) -> Welcome? {
-  shape = Shape {
-    tile_width: try Side.of(try bytes.be16(18)),
-    tile_height: try Side.of(try bytes.be16(20)),
-    columns: try Side.of(try bytes.be16(22)),
-    rows: try Side.of(try bytes.be16(24)),
-  }
+  tile_width = try Side.of(try bytes.be16(18))
+  tile_height = try Side.of(try bytes.be16(20))
+  columns = try Side.of(try bytes.be16(22))
+  rows = try Side.of(try bytes.be16(24))
+  if tile_width * tile_height > animation.max_tile_pixels { return none }
+  if columns * rows > animation.max_cells { return none }
 
+  shape = Shape { tile_width, tile_height, columns, rows }
   fps = try Fps.of(try bytes.be16(26))
   Welcome { stream: try bytes.be64(10), shape, fps, frame_count: try bytes.be32(28) }
 }

@@ -46,6 +46,11 @@ test "a hello without its padding isn't read" {
   expect decode_to_server(datagram("H", "0030")) is none
 }
 
+test "a welcome that no animation could have isn't read" {
+  sizes = each("0015 0014 0001 0001", "0001 0001 0028 001f", "0000 0001 0001 0001")
+  expect decode_to_panel(datagram("W", "00000000000000ff {sizes} 001e 00000001")) is none
+}
+
 test "the largest tile and the largest layout each fit in a datagram" {
   load = Load { slot: 0, version: 1, pixels: List.filled(3 * animation.max_tile_pixels, u8(0)) }
   layout = Layout { number: 0, beats: 1, slots: List.filled(animation.max_cells, u8(0)) }
