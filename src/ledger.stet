@@ -1,0 +1,117 @@
+// The server's record of one panel's slots. Every load and every layout is made here, so the rules
+// that protect the picture are all in this file, whatever the planner proposes.
+import ./animation { Animation, Frame, TileId }
+import ./panel { SlotCount }
+import ./wire { Layout, Load }
+
+pub data Slot {
+  tile: TileId? = none,
+  version: u32 = 0,
+  is_confirmed: Bool = false,  // The panel has reported this version.
+  needed_until: Size = 0,      // No released frame from this one on uses the slot.
+}
+
+pub type Ledger {
+  pub readonly show: Frozen<Animation>,
+  pub readonly slots: List<Slot>,
+  pub readonly released: Size = 0,  // how many frames have been released
+  pub readonly shown: Size = 0,  // how many of them the panel has reported showing
+  pub readonly layouts: ProofOnly<List<Layout>> = proof_only([]),  // all that were released
+}
+  claim @slots.size <= animation.max_slots
+  claim @shown <= @released <= @show.frames.size
+
+  // From its release until the panel reports a later one, a frame's tiles are confirmed in the
+  // slots that its layout names.
+  claim every layout in @layouts {
+    layout.number < @released
+      and if layout.number + 1 >= @shown {
+        is_in_place(layout, @show.frames[layout.number], @slots)
+      }
+  }
+
+pub spec fn is_in_place(layout: Layout, frame: Frame, slots: [Slot]) -> Bool {
+  layout.slots.size == frame.cells.size and every cell, slot in layout.slots {
+    slot < slots.size
+      and slots[slot].tile == frame.tiles[frame.cells[cell]]
+      and slots[slot].is_confirmed
+      and slots[slot].needed_until > layout.number
+  }
+}
+
+pub fn Ledger.new(show: Frozen<Animation>, slot_count: SlotCount) -> Ledger {
+  Ledger { show, slots: List.filled(slot_count, Slot {}) }
+}
+
+// Returns the earliest frame that may still be on screen, or is yet to get there.
+pub fn Ledger.first_needed(self) -> Size { max(@shown - 1, 0) }
+
+pub fn Ledger.is_needed(self, slot: Size) -> Bool { @slots[slot].needed_until > @first_needed() }
+
+// Gives a slot a new tile, and returns the message that loads it.
+pub fn Ledger.load(edit self, slot: Size, tile: TileId) -> Load {
+  proved require slot < @slots.size and not @is_needed(slot)
+
+  // No frame that may be on screen, or waiting to be, uses the slot.
+  claim every layout in @layouts {
+    if layout.number + 1 >= @shown { not layout.slots.has(result.slot) }
+  }
+
+  claim result.slot == slot and result.pixels == @show.tiles[tile]
+  claim result.version > (old @slots)[slot].version and result.version == @slots[slot].version
+
+  version = @slots[slot].version + 1
+  @slots[slot] = Slot { tile, version }
+  Load { slot: u8(slot), version, pixels: @show.tiles[tile] }
+}
+
+// A receipt for an earlier version says nothing about what the slot holds now.
+pub fn Ledger.confirm(edit self, slot: u8, version: u32) {
+  if slot < @slots.size and @slots[slot].version == version { @slots[slot].is_confirmed = true }
+}
+
+// Reports may arrive out of order, and a faulty panel may count a frame that it was never sent.
+pub fn Ledger.note_shown(edit self, shown: u32) {
+  if @shown < shown <= @released { @shown = shown }
+}
+
+fn find_confirmed(slots: [Slot], tile: TileId) -> Int? {
+  slots.find_where(slot => slot.is_confirmed and slot.tile == tile)
+}
+
+// Whether the panel has room for the next frame's layout, and all its tiles are confirmed.
+pub fn Ledger.can_release(self) -> Bool {
+  @released < min(@shown + wire.max_queued_frames, @show.frames.size)
+    and @show.frames[@released].tiles.all(tile => find_confirmed(@slots, tile) is not none)
+}
+
+// Returns the next frame's layout, if it can be released.
+pub fn Ledger.release(edit self) -> Layout? {
+  claim (result is not none) == (old self).can_release()
+  claim if result is some(layout) {
+    layout.number == old @released
+      and @released == old @released + 1
+      and layout.beats == @show.frames[layout.number].beats
+      and @layouts == old @layouts + [layout]
+  } else {
+    identical(self, old self)
+  }
+
+  if not @can_release() { return none }
+  number = @released
+  frame = @show.frames[number]
+  homes = frame.tiles.map(tile => u8(find_confirmed(@slots, tile) else panic("it was just found")))
+  for slot in homes {
+    @slots[slot].needed_until = max(@slots[slot].needed_until, number + 1)
+  }
+
+  layout = Layout {
+    number: u32(number),
+    beats: frame.beats,
+    slots: frame.cells.map(cell => homes[cell]),
+  }
+
+  @released += 1
+  @layouts = proof_only(@layouts + [layout])
+  layout
+}
