@@ -38,14 +38,38 @@ pub type Animation {
   pub readonly shape: Shape,
   pub readonly tiles: List<Pixels>,
   pub readonly frames: List<Frame>,
+  uses: List<List<Size>>,  // for each tile, the numbers of the frames that use it, in order
+}
+  claim @uses.size == @tiles.size
+  claim every tile, numbers in @uses { lists_uses(numbers, tile, @frames, @frames.size) }
+
+// `numbers` has just those of the first `count` frames that use the tile.
+spec fn lists_uses(numbers: [Size], tile: Int, frames: [Frame], count: Int) -> Bool {
+  count <= frames.size
+    and (every i in 0..numbers.size { every j in 0..i { numbers[j] <= numbers[i] } })
+    and (every number in numbers { number < count and frames[number].tiles.has(tile) })
+    and (every number in 0..count { if frames[number].tiles.has(tile) { numbers.has(number) } })
 }
 
-pub fn Animation.new(
-  shape: Shape,
-  take tiles: List<Pixels>,
-  take frames: List<Frame>,
-) -> Animation {
-  Animation { shape, tiles, frames }
+pub fn Animation.new(shape: Shape, take tiles: List<Pixels>, take frames: List<Frame>) -> Animation {
+  var uses = List.filled(tiles.size, List<Size>())
+  for number, frame in frames {
+    invariant uses.size == tiles.size
+    invariant every tile, numbers in uses { lists_uses(numbers, tile, frames, number) }
+
+    for tile in frame.tiles { uses[tile].push(number) }
+  }
+
+  Animation { shape, tiles, frames, uses }
+}
+
+// Returns the first frame from `start` on that uses the tile, or the number of frames if none does.
+pub fn Animation.next_use(self, tile: TileId, start: Size) -> Size {
+  claim result == @frames.size or (start <= result and @frames[result].tiles.has(tile))
+  claim every number in start..result { not @frames[number].tiles.has(tile) }
+
+  numbers = @uses[tile]
+  numbers.get(numbers.partition_point(number => number < start)) else @frames.size
 }
 
 // A frame stays on screen while the next one's tiles are loaded, so the two have to fit together.
