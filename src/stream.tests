@@ -1,0 +1,127 @@
+import random
+import ./link { Link }
+import ./panel { Panel }
+import ./samples { at, lettered }
+
+const lan = Link { speed: 1_000_000, round_trip: 10ms }
+
+fn describe(message: ToPanel) -> Text {
+  match message {
+    :load(load) => "{Char(load.pixels[0])}"
+    :layout(layout) => "{layout.number}"
+    :start => "start"
+    :ping => "ping"
+    :welcome(_) | :too_few_slots(_) => panic("a stream doesn't send that")
+  }
+}
+
+// Describes what's sent between two times, if no report arrives.
+fn Stream.sends(edit self, from_ms: Int, to_ms: Int) -> Text {
+  var sent = List<Text>()
+  for ms in from_ms..to_ms {
+    while @next_message(at(ms)) is some(message) { sent.push(describe(message)) }
+  }
+
+  sent.join(" ")
+}
+
+test "tiles are repeated until they're confirmed, and only then are frames released" {
+  var stream = Stream.new(Setup.new(lettered("a b"), 2, lan, 10), at(0))
+  expect stream.sends(0, 30) == "a b"
+  stream.receive(Report { shown: 0, receipt: :load(1, 1) })
+  expect stream.sends(30, 200) == "a a"
+  stream.receive(Report { shown: 0, receipt: :load(0, 1) })
+  expect stream.sends(200, 210) == "0 1"
+  for number in 0..2 {
+    stream.receive(Report { shown: 0, receipt: :layout(u32(number)) })
+  }
+
+  expect stream.sends(210, 270) == "start start"
+  stream.receive(Report { shown: 1 })
+  expect stream.sends(270, 2500) == "ping ping" and not stream.is_finished()
+  stream.receive(Report { shown: 2 })
+  expect stream.is_finished()
+}
+
+test "an animation is refused if two neighboring frames don't fit together" {
+  expect Setup.new(lettered("aa ab cd cc"), 3, lan, 10) fails setup.TooFewSlots {
+    frame: 2,
+    needed: 4,
+  }
+}
+
+// Loses a third of the packets, and delivers the rest up to three times. Most copies take a few
+// milliseconds, and some take long enough for their slot to have been loaded several times over.
+type BadNetwork<T> { rng: random.Rng, in_flight: List<(Int, T)> = [] }
+
+fn BadNetwork.send<T: Copy>(edit self, message: T, ms: Int) {
+  from message
+
+  if @rng.below(3) == 0 { return }
+  for _ in 0..@rng.between(1, 3) {
+    @in_flight.push((ms + @rng.below(if @rng.below(3) == 0 { 1500 } else { 20 }), message))
+  }
+}
+
+fn BadNetwork.deliver<T: Copy>(edit self, ms: Int) -> List<T> {
+  arrived = @in_flight.filter(((due, _)) => due <= ms).map(((_, message)) => message)
+  @in_flight.retain(((due, _)) => due > ms)
+  arrived
+}
+
+fn letters(tiles: [List<u8>]) -> Text { tiles.map(pixels => "{Char(pixels[0])}").join("") }
+
+test "on a bad network, the panel shows every frame and never a wrong tile" (seed: u32) {
+  var rng = random.new(seed)
+  words = List.filled_by(30, _ => letters(List.filled_by(3, _ => ['a' + u8(rng.below(10))])))
+  show = lettered(words.join(" "))
+  setup = Setup.new(show, show.slots_needed() + rng.below(3), lan, 50)
+  var stream = Stream.new(setup, at(0)), panel = Panel.new(setup.welcome(1), setup.slot_count)
+  var down = BadNetwork<ToPanel> { rng: random.stream(seed, 1) }
+  var up = BadNetwork<Report> { rng: random.stream(seed, 2) }
+  var seen = List<Text>(), ms = 0
+  while not stream.is_finished() {
+    ms += 10
+    expect ms < 600_000
+    for report in up.deliver(ms) { stream.receive(report) }
+    while stream.next_message(at(ms)) is some(message) {
+      // A frame that's yet to be shown is only sent when the panel really holds its tiles.
+      if message is :layout(layout) and layout.number >= panel.shown {
+        expect letters(layout.slots.map(slot => panel.slots[slot].pixels)) == words[layout.number]
+      }
+
+      down.send(message, ms)
+    }
+
+    for message in down.deliver(ms) {
+      if panel.receive(message, at(ms)) is some(report) { up.send(report, ms) }
+      if seen.last() is some(word) { expect letters(panel.picture()) == word }
+    }
+
+    has_changed = panel.advance(at(ms)) is not none
+    if has_changed { seen.push(letters(panel.picture())) }
+    if has_changed or ms % 200 == 0 { up.send(Report { shown: panel.shown }, ms) }
+  }
+
+  expect seen == words
+}
+
+test "no stretch of time carries more than the link allows, repeats included" {
+  slow = Link { speed: 9600, round_trip: 0s }
+  var stream = Stream.new(Setup.new(lettered("abcd efgh", tile_side: 4), 8, slow, 10), at(0))
+  var sent = List<(Int, Int)>()
+  for ms in 0..20_000 {
+    while stream.next_message(at(ms)) is some(message) {
+      sent.push((ms, 8 * (wire.encode_to_panel(0, message).size + 48)))
+    }
+  }
+
+  expect sent.size > 50
+  for last in 0..sent.size {
+    var bits = 0
+    for first in reverse 0..last {
+      bits += sent[first].1
+      expect bits * 1000 <= 9600 * (sent[last].0 - sent[first].0 + 5)
+    }
+  }
+}
