@@ -1,6 +1,6 @@
 // The server's side of one panel's stream: what to send next, and when.
 import ./ledger { Ledger }
-import ./link { Pacer }
+import ./link { Link, Pacer }
 import ./outbox { Outbox }
 import ./planner { Planner }
 import ./setup { Setup }
@@ -8,8 +8,11 @@ import ./wire { Report, ToPanel }
 
 const ping_interval = 1s
 
-// An answer gets twice the round trip, and this much more for a busy controller.
-const answer_margin = 20ms
+// Allows for a round trip that's twice the usual, two other reports ahead of the answer, and a busy
+// controller.
+fn time_for_answer(link: Link) -> Duration {
+  link.round_trip * 2 + link.time_to_send(wire.max_report_bytes) * 3 + 20ms
+}
 
 pub type Stream {
   pub readonly ledger: Ledger,
@@ -26,7 +29,7 @@ pub fn Stream.new(setup: Setup, now: MonotonicTime) -> Stream {
     outbox: Outbox.new(),
     planner: Planner.new(setup.show),
     pacer: Pacer.new(setup.link, now),
-    first_wait: setup.link.round_trip * 2 + answer_margin,
+    first_wait: time_for_answer(setup.link),
   }
 }
 

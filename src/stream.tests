@@ -1,5 +1,4 @@
 import random
-import ./link { Link }
 import ./panel { Panel }
 import ./samples { at, lettered }
 

@@ -9,6 +9,11 @@ pub const max_queued_frames = 8
 // Either side gives up on the other after hearing nothing for this long.
 pub const max_silence = 10s
 
+// A panel reports at least this often, which makes up for any report that's lost.
+pub const report_interval = 200ms
+
+pub const max_report_bytes = 19
+
 const magic: u8 = 'T'
 const header_bytes = 10
 

@@ -1,0 +1,81 @@
+// Plays an animation with the real stream and the real panel, on a clock of its own, over a link
+// that has the stated speed in each direction and loses nothing.
+import ./link { Link }
+import ./panel { Change, Panel }
+import ./setup { Setup }
+import ./stream { Stream }
+import ./wire { Report, ToPanel }
+
+// One direction of the link. A packet waits for those ahead of it.
+type Lane<T> { link: Link, free_at: MonotonicTime, packets: Deque<(MonotonicTime, T)> = Deque() }
+
+fn Lane.send<T: Owned>(edit self, take message: T, bytes: Size, now: MonotonicTime) {
+  @free_at = max(@free_at, now) + @link.time_to_send(bytes)
+  @packets.push_back((@free_at + @link.round_trip / 2, message))
+}
+
+fn Lane.next_arrival_at(self) -> MonotonicTime {
+  packet = @packets.first() else return MonotonicTime.distant_future()
+  packet.0
+}
+
+fn Lane.take_arrived<T: Owned>(edit self, now: MonotonicTime) -> T? {
+  if now < @next_arrival_at() { return none }
+  (_, message) = try @packets.pop_front()
+  message
+}
+
+pub type Rehearsal {
+  stream: Stream,
+  panel: Panel,
+  down: Lane<ToPanel>,
+  up: Lane<Report>,
+  now: MonotonicTime,
+  report_due_at: MonotonicTime,
+}
+
+const began_at = MonotonicTime.distant_past()
+
+pub fn Rehearsal.new(setup: Setup) -> Rehearsal {
+  Rehearsal {
+    stream: Stream.new(setup, began_at),
+    panel: Panel.new(setup.welcome(0), setup.slot_count),
+    down: Lane { link: setup.link, free_at: began_at },
+    up: Lane { link: setup.link, free_at: began_at },
+    now: began_at,
+    report_due_at: began_at + wire.report_interval,
+  }
+}
+
+pub fn Rehearsal.elapsed(self) -> Duration { @now - began_at }
+
+pub fn Rehearsal.load_count(self) -> Int { @panel.slots.sum(stored => Int(stored.version)) }
+
+fn Rehearsal.report(edit self, report: Report) {
+  @up.send(report, wire.encode_to_server(0, :report(report)).size, @now)
+  @report_due_at = @now + wire.report_interval
+}
+
+// Runs until the next frame goes on screen. Returns none once they all have.
+pub fn Rehearsal.next_frame(edit self) -> Change? {
+  while @panel.ends_at() is none {
+    while @up.take_arrived(@now) is some(report) { @stream.receive(report) }
+    while @stream.next_message(@now) is some(message) {
+      @down.send(message, wire.encode_to_panel(0, message).size, @now)
+    }
+
+    while @down.take_arrived(@now) is some(message) {
+      if @panel.receive(message, @now) is some(report) { @report(report) }
+    }
+
+    change = @panel.advance(@now)
+    if change is not none or @now >= @report_due_at { @report(Report { shown: @panel.shown }) }
+    if change is not none { return change }
+
+    next_arrival_at = min(@down.next_arrival_at(), @up.next_arrival_at())
+    panel_wakes_at = min(@panel.next_change_at() else @report_due_at, @report_due_at)
+    @now = min(next_arrival_at, min(panel_wakes_at, @stream.wake_at(@now)))
+  }
+
+  none
+}

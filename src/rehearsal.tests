@@ -1,0 +1,40 @@
+import random
+import ./samples { lettered }
+
+fn delays(setup: Setup) -> List<Duration> {
+  var rehearsal = Rehearsal.new(setup), all = List<Duration>()
+  while rehearsal.next_frame() is some(change) { all.push(change.late_by) }
+  all
+}
+
+// A tile of 20 by 20 takes 101.04 ms at this speed, a report about 5 ms, and so does a layout.
+const slow = Link { speed: 100_000, round_trip: 10ms }
+
+test "a tile that can't be loaded ahead is late by the time that its packets take" {
+  // Slot 0 is free when frame 1 appears. Then come the report (4.96 ms), the tile (101.04), its
+  // receipt (5.36) and the layout (5.2), and two round trips. Frame 1 lasts for 100 ms of that.
+  expect delays(Setup.new(lettered("a b c", 20), 2, slow, 10)) == [0s, 0s, 36_560us]
+}
+
+test "quiet frames make room for a burst that the link couldn't carry as it comes" {
+  quiet_frames = each(1, 12)
+  words = "abcd {"aaaa ".repeat(quiet_frames)}aefg"
+  late = delays(Setup.new(lettered(words, 20), 4, slow, 25)).count(delay => delay > 0s)
+  expect late == if quiet_frames == 1 { 1 } else { 0 }
+}
+
+test "on a slow link that loses nothing, no tile is sent twice" {
+  setup = Setup.new(lettered("ab cd ef"), 6, Link { speed: 9600, round_trip: 0s }, 1)
+  var rehearsal = Rehearsal.new(setup)
+  _ = rehearsal.next_frame()
+
+  // Six tiles of 55 ms, three layouts and the start, and twice the wait for a receipt.
+  expect rehearsal.load_count() == 6 and rehearsal.elapsed() < 700ms
+}
+
+test "any setup plays to its end" (seed: u32, link: Link, fps: wire.Fps) {
+  var rng = random.new(seed)
+  words = List.filled_by(20, _ => "{Char('a' + u8(rng.below(9)))}{Char('a' + u8(rng.below(9)))}")
+  show = lettered(words.join(" "), tile_side: rng.between(1, 20))
+  expect delays(Setup.new(show, show.slots_needed(), link, fps)).size == 20
+}
