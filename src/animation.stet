@@ -46,12 +46,20 @@ pub type Animation {
 // `numbers` has just those of the first `count` frames that use the tile.
 spec fn lists_uses(numbers: [Size], tile: Int, frames: [Frame], count: Int) -> Bool {
   count <= frames.size
-    and (every i in 0..numbers.size { every j in 0..i { numbers[j] <= numbers[i] } })
+    and (every i in 0..numbers.size {
+      every j in 0..i { numbers[j] <= numbers[i] }
+    })
     and (every number in numbers { number < count and frames[number].tiles.has(tile) })
-    and (every number in 0..count { if frames[number].tiles.has(tile) { numbers.has(number) } })
+    and (every number in 0..count {
+      if frames[number].tiles.has(tile) { numbers.has(number) }
+    })
 }
 
-pub fn Animation.new(shape: Shape, take tiles: List<Pixels>, take frames: List<Frame>) -> Animation {
+pub fn Animation.new(
+  shape: Shape,
+  take tiles: List<Pixels>,
+  take frames: List<Frame>,
+) -> Animation {
   var uses = List.filled(tiles.size, List<Size>())
   for number, frame in frames {
     invariant uses.size == tiles.size

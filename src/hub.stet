@@ -1,0 +1,104 @@
+// Lets panels join, and keeps a stream for each. A `Peer` is whatever says where a packet came
+// from.
+import ./setup { Setup }
+import ./stream { Stream }
+import ./wire { Report, ToPanel }
+
+pub const max_panels = 1024
+
+// A sender's address can be forged, so a hello gets only an offer, which costs little to keep. When
+// there are too many, the oldest goes.
+const max_offers = 4096
+
+data Offer<Peer> { id: u64, peer: Peer, made_at: MonotonicTime }
+
+type Session { id: u64, stream: Stream, heard_at: MonotonicTime, wake_at: MonotonicTime }
+
+pub table Event | text: LogLine {
+  joined        | "joined"
+  finished      | "has shown the last frame"
+  went_silent   | "went silent"
+}
+
+pub type Hub<Peer: Key + Plain> {
+  setup: Setup,
+  offers: Deque<Offer<Peer>> = Deque(),
+  sessions: Map<Peer, Session> = Map(),
+  events: List<(Peer, Event)> = [],
+}
+
+pub fn Hub.new<Peer: Key + Plain>(take setup: Setup) -> Hub<Peer> { Hub { setup } }
+
+// Returns the answer to a hello. `new_id` has to be random. A panel that there's no room for gets
+// no answer, and keeps asking.
+pub fn Hub.greet(edit self, peer: Peer, slots: u16, new_id: u64, now: MonotonicTime) -> ToPanel? {
+  if slots < @setup.slot_count { return :too_few_slots(u16(@setup.slot_count)) }
+  if not @has_room_for(peer) { return none }
+
+  if @offers.size == max_offers { @offers.pop_front() }
+  @offers.push_back(Offer { id: new_id, peer, made_at: now })
+  :welcome(@setup.welcome(new_id))
+}
+
+fn Hub.has_room_for(self, peer: Peer) -> Bool { @sessions.size < max_panels or @sessions.has(peer) }
+
+// This withdraws all of the peer's offers. Otherwise a delayed report could start a second stream
+// under the same id, whose versions would begin again, or replace this one with an older one.
+fn Hub.accept_offer(edit self, peer: Peer, id: u64, now: MonotonicTime) {
+  is_offered = @offers.any(offer => {
+    offer.id == id and offer.peer == peer and now - offer.made_at < wire.max_silence
+  })
+
+  if not is_offered or not @has_room_for(peer) { return }
+
+  @offers.retain(offer => offer.peer != peer)
+  @sessions[peer] = Session { id, stream: Stream.new(@setup, now), heard_at: now, wake_at: now }
+  @events.push((peer, :joined))
+}
+
+pub fn Hub.receive(edit self, peer: Peer, id: u64, report: Report, now: MonotonicTime) {
+  if edit @sessions.get(peer) is some(session) and session.id == id {
+    session.stream.receive(report)
+    session.heard_at = now
+    session.wake_at = now
+    return
+  }
+
+  @accept_offer(peer, id, now)
+}
+
+fn Session.ending(self, now: MonotonicTime) -> Event? {
+  if @stream.is_finished() { return :finished }
+  if now - @heard_at >= wire.max_silence { :went_silent } else { none }
+}
+
+// Ends the streams that are over, and returns the datagrams that the others send now.
+pub fn Hub.poll(edit self, now: MonotonicTime) -> List<(Peer, List<u8>)> {
+  var datagrams = List<(Peer, List<u8>)>(), ended = List<(Peer, Event)>()
+  for peer, edit session in @sessions {
+    if now < session.wake_at { continue }
+    if session.ending(now) is some(event) {
+      ended.push((peer, event))
+      continue
+    }
+
+    while session.stream.next_message(now) is some(message) {
+      datagrams.push((peer, wire.encode_to_panel(session.id, message)))
+    }
+
+    session.wake_at = min(session.stream.wake_at(now), session.heard_at + wire.max_silence)
+  }
+
+  for (peer, _) in ended { @sessions.swap_remove(peer) }
+  @events.append(ended)
+  datagrams
+}
+
+// Returns when to poll again, if no packet comes first.
+pub fn Hub.wake_at(self) -> MonotonicTime {
+  var earliest = MonotonicTime.distant_future()
+  for _, session in @sessions { earliest = min(earliest, session.wake_at) }
+  earliest
+}
+
+pub fn Hub.take_events(edit self) -> List<(Peer, Event)> { replace(edit @events, []) }

@@ -1,0 +1,88 @@
+import ./link { Link }
+import ./samples { at, lettered }
+
+const nothing_yet = Report { shown: 0 }
+
+// Its peers are numbers, and its animation is one frame.
+fn new_hub() -> Hub<Int> {
+  Hub.new<Int>(Setup.new(lettered("a"), 2, Link { speed: 1_000_000, round_trip: 10ms }, 10))
+}
+
+fn Hub.join(edit self, peer: Peer, id: u64, ms: Int = 0) {
+  expect @greet(peer, 2, id, at(ms)) is some(:welcome(_))
+  @receive(peer, id, nothing_yet, at(ms))
+}
+
+// Returns the peer and the stream id of each datagram that's sent.
+fn Hub.sends(edit self, ms: Int) -> List<(Peer, u64?)> {
+  @poll(at(ms)).map(((peer, bytes)) => (peer, bytes.be64(2)))
+}
+
+test "nothing is streamed until the id comes back from the same peer" {
+  var hub = new_hub()
+  _ = hub.greet(1, 2, 77, at(0))
+  hub.receive(1, 78, nothing_yet, at(0))
+  hub.receive(2, 77, nothing_yet, at(0))
+  expect hub.sends(0).is_empty()
+  hub.receive(1, 77, nothing_yet, at(0))
+  expect hub.sends(0) == [(1, 77)] and hub.take_events() == [(1, :joined)]
+}
+
+test "a panel with too few slots is told how many it needs" {
+  var hub = new_hub()
+  expect hub.greet(1, 1, 77, at(0)) == :too_few_slots(2)
+  hub.receive(1, 77, nothing_yet, at(0))
+  expect hub.sends(0).is_empty()
+}
+
+test "a delayed report doesn't start a finished stream again" {
+  var hub = new_hub()
+  hub.join(1, 77)
+  _ = hub.sends(0)
+  hub.receive(1, 77, Report { shown: 0, receipt: :load(0, 1) }, at(10))
+  _ = hub.sends(10)
+  hub.receive(1, 77, Report { shown: 1 }, at(20))
+  _ = hub.sends(20)
+  hub.receive(1, 77, nothing_yet, at(30))
+  expect hub.sends(30).is_empty() and hub.take_events() == [(1, :joined), (1, :finished)]
+}
+
+test "a panel that joins again gets a new stream, which its older packets can't disturb" {
+  var hub = new_hub()
+  hub.join(1, 77)
+  _ = hub.greet(1, 2, 78, at(0))
+  hub.join(1, 79)
+  _ = hub.greet(1, 2, 80, at(0))
+  hub.receive(1, each(u64(77), 78), nothing_yet, at(0))
+  expect hub.sends(0) == [(1, 79)]
+}
+
+test "a silent panel is dropped after ten seconds" {
+  var hub = new_hub()
+  hub.join(1, 77)
+  hub.receive(1, 77, nothing_yet, at(4000))
+  expect hub.sends(13_999) == [(1, 77)] and hub.wake_at() == at(14_000)
+  expect hub.sends(14_000).is_empty() and hub.take_events() == [(1, :joined), (1, :went_silent)]
+}
+
+test "an offer lapses with time, or under a flood of hellos that leaves streams alone" {
+  var hub = new_hub()
+  hub.join(1, 77)
+  _ = hub.greet(2, 2, 78, at(0))
+  (hellos, ms) = each((max_offers, 0), (0, 10_000))
+  for peer in 0..hellos { _ = hub.greet(100 + peer, 2, 5, at(0)) }
+  hub.receive(1, 77, nothing_yet, at(ms))
+  hub.receive(2, 78, nothing_yet, at(ms))
+  expect hub.sends(ms) == [(1, 77)] and hub.offers.size <= max_offers
+}
+
+test "a full server takes no new panel, but lets its own join again" {
+  var hub = new_hub()
+  _ = hub.greet(-1, 2, 78, at(0))
+  for peer in 0..max_panels { hub.join(peer, 77) }
+  expect hub.greet(-2, 2, 79, at(0)) is none
+  hub.receive(-1, 78, nothing_yet, at(0))
+  hub.join(0, 80)
+  sent = hub.sends(0)
+  expect sent.size == max_panels and sent[0] == (0, 80)
+}
