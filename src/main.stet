@@ -1,15 +1,20 @@
 import cli
 import io
+import net
+import serving
+import tasks
 import ./forecast { Forecast }
 import ./link { Link }
 import ./panel
+import ./server
 import ./setup { Setup }
 import ./source
 import ./wire
 
 // Streams a tiled animation to light panels that have few tile slots.
 type Command =
-  | check(file: cli.File, Playback)  // list the passages that would outrun the link
+  | check(file: cli.File, Playback)          // list the passages that would outrun the link
+  | serve(file: cli.File, Listen, Playback)  // play an animation to each panel that joins
 
 data Playback {
   slots: panel.SlotCount,             // how many tiles a panel holds, from 1 to 256
@@ -18,7 +23,12 @@ data Playback {
   round_trip: link.RoundTrip = 10ms,  // the link's delay, there and back, up to 1s
 }
 
+data Listen {
+  listen: net.Address,  // the UDP address that panels call
+}
+
 Command is cli.Cli
+Listen is cli.Cli
 Playback is cli.Cli
 
 fn load_setup(path: Path, playback: Playback) -> Setup {
@@ -44,9 +54,21 @@ fn check(setup: Setup) -> u8 {
   1
 }
 
+// Staff see the forecast before any panel can join, but late passages are theirs to accept.
+fn serve(setup: Setup, address: net.Address) -> u8 {
+  for line in Forecast.of(setup).lines(setup) { Console.print(line) }
+
+  _serving = serving.begin()
+  socket = net.listen_udp(address.host, address.port)
+  Console.line("listening on {address}")
+  tasks.cancel_when(() => server.serve(socket, setup), () => { _ = Signal.wait_for_term() })
+  0
+}
+
 fn run(command: Command) -> u8 {
   match command {
     :check(file, playback) => check(load_setup(file.path(), playback))
+    :serve(file, Listen { listen }, playback) => serve(load_setup(file.path(), playback), listen)
   }
 }
 
