@@ -2,10 +2,13 @@ import cli
 import io
 import net
 import serving
+import settings
 import tasks
+import ./client
 import ./forecast { Forecast }
 import ./link { Link }
 import ./panel
+import ./screen
 import ./server
 import ./setup { Setup }
 import ./source
@@ -15,6 +18,7 @@ import ./wire
 type Command =
   | check(file: cli.File, Playback)          // list the passages that would outrun the link
   | serve(file: cli.File, Listen, Playback)  // play an animation to each panel that joins
+  | panel(Controller)                        // act as a panel, and draw on the terminal
 
 data Playback {
   slots: panel.SlotCount,             // how many tiles a panel holds, from 1 to 256
@@ -27,7 +31,13 @@ data Listen {
   listen: net.Address,  // the UDP address that panels call
 }
 
+data Controller {
+  server: settings.Peer,   // the server's HOST:PORT
+  slots: panel.SlotCount,  // how many tiles this panel holds, from 1 to 256
+}
+
 Command is cli.Cli
+Controller is cli.Cli
 Listen is cli.Cli
 Playback is cli.Cli
 
@@ -65,10 +75,22 @@ fn serve(setup: Setup, address: net.Address) -> u8 {
   0
 }
 
+fn act_as_panel(address: settings.Peer, slots: panel.SlotCount) -> u8 {
+  is_terminal = Terminal.is_terminal(:output)
+  client.play(address.host, address.port, slots, (lit, change) => {
+    if not is_terminal { return Console.print(screen.summary(lit.picture(), change)) }
+    if change.number == 0 { Console.print(screen.clear) }
+    Console.print(screen.drawing(lit.picture(), lit.welcome.shape))
+  })
+
+  0
+}
+
 fn run(command: Command) -> u8 {
   match command {
     :check(file, playback) => check(load_setup(file.path(), playback))
     :serve(file, Listen { listen }, playback) => serve(load_setup(file.path(), playback), listen)
+    :panel(controller) => act_as_panel(controller.server, controller.slots)
   }
 }
 

@@ -1,5 +1,6 @@
 // These tests run the real main on a simulated disk, network and clock.
-import server/scenarios { CommandResult, run_command }
+import tasks
+import server/scenarios { CommandResult, HostProcess, run_command, start_command, wait }
 
 with scenarios
 
@@ -66,5 +67,69 @@ test "an option that's out of range is refused" {
       "--slots 2 --fps 10 --link 9600 --round-trip 2s",
     )
     expect run_command("check colors {options}").exit_code == 2
+  })
+}
+
+const panel_command = "panel --server 127.0.0.1:8090 --slots 3"
+
+// These checksums were worked out with zlib.
+const all_colors = "frame 0 fce3a223\nframe 1 ae3544f9\nframe 2 1031a84a\nframe 3 fce3a223\n"
+
+fn start_server(fps: Int) -> HostProcess {
+  start_command("serve colors --listen 127.0.0.1:8090 --slots 2 --fps {fps} --link 100000")
+}
+
+test "panels that play at the same time each show every frame, on time" {
+  with_files(() => {
+    serving = start_server(fps: 5)
+    wait(1s)
+    expect serving.stdout().ends_with("Every frame is on time.\nlistening on 127.0.0.1:8090\n")
+    results = simulate(only: [], () => {
+      tasks.map_index(3, i => {
+        wait(300ms * i)
+        run_command(panel_command)
+      })
+    })
+
+    for result in results { expect result == CommandResult { stdout: all_colors } }
+  })
+}
+
+test "the frame that the server warned of is the one that's late, and it's still shown" {
+  with_files(() => {
+    serving = start_server(fps: 20)
+    lines = run_command(panel_command).stdout.lines().map(line => copy line)
+    expect serving.stdout().contains("1 passage would outrun the link:\n  frame 2 at")
+    expect lines.map(line => line.contains("late")) == [false, false, true, false]
+    expect lines.map(line => "{line[..16]}\n").join("") == all_colors
+  })
+}
+
+test "a panel waits for its server, and starts over if the server is restarted" {
+  with_files(() => {
+    viewer = start_command(panel_command)
+    wait(3s)
+    first = start_server(fps: 1)
+    wait(2s)
+    first.signal(:kill)
+    _ = start_server(fps: 5)
+    expect viewer.wait_for_exit(20s) == 0
+    expect viewer.stdout() == "frame 0 fce3a223\nframe 1 ae3544f9\n{all_colors}"
+    expect viewer.stderr() == "the server went silent, so the panel is joining again\n"
+  })
+}
+
+test "a panel with too few slots is turned away" {
+  with_files(() => {
+    _ = start_server(fps: 5)
+    expect run_command("panel --server 127.0.0.1:8090 --slots 1")
+      == CommandResult { exit_code: 2, stderr: "tiles: the server needs a panel with 2 slots\n" }
+  })
+}
+
+test "on a terminal, a panel draws its frames" {
+  with_files(() => {
+    _ = start_server(fps: 5)
+    expect run_command(panel_command, has_terminal: true).stdout.count("0;0;255m▀") == 200
   })
 }

@@ -25,8 +25,7 @@ fn Server.handle(edit self, peer: net.Peer, bytes: [u8]) {
   match packet.message {
     :report(report) => @hub.receive(peer, packet.token, report, now)
     :hello(slots) => {
-      new_id = Random.bytes(8).be64(0) else panic("eight bytes were drawn")
-      answer = @hub.greet(peer, slots, new_id, now) else return
+      answer = @hub.greet(peer, slots, wire.random_token(), now) else return
       @send(peer, wire.encode_to_panel(packet.token, answer))
     }
   }

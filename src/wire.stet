@@ -48,6 +48,8 @@ pub type ToServer = hello(slots: u16) | report(Report)
 // The token of a hello, and of its answer, is the panel's nonce. After that it's the stream's id.
 pub data Packet<T> { token: u64, message: T }
 
+pub fn random_token() -> u64 { Random.bytes(8).be64(0) else panic("eight bytes were drawn") }
+
 fn header(kind: u8, token: u64) -> List<u8> {
   var bytes: List<u8> = [magic, kind]
   bytes.put_be64(token)
