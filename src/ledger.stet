@@ -2,7 +2,7 @@
 // that protect the picture are all in this file, whatever the planner proposes.
 import ./animation { Animation, Frame, TileId }
 import ./panel { SlotCount }
-import ./wire { Layout, Load }
+import ./wire { Layout, Load, ToPanel }
 
 pub data Slot {
   tile: TileId? = none,
@@ -36,6 +36,22 @@ pub spec fn is_in_place(layout: Layout, frame: Frame, slots: [Slot]) -> Bool {
       and slots[slot].tile == frame.tiles[frame.cells[cell]]
       and slots[slot].is_confirmed
       and slots[slot].needed_until > layout.number
+  }
+}
+
+// The message is safe to deliver, however late: a layout that was released, or a load that's either
+// out of date or has the slot's present tile.
+pub spec fn stands_behind(ledger: Ledger, message: ToPanel) -> Bool {
+  match message {
+    :layout(layout) => ledger.layouts.has(layout)
+    :load(load) => load.slot < ledger.slots.size
+      and load.version <= ledger.slots[load.slot].version
+      and if load.version == ledger.slots[load.slot].version {
+        ledger.slots[load.slot].tile is some(tile)
+          and tile < ledger.show.tiles.size
+          and load.pixels == ledger.show.tiles[tile]
+      }
+    :start | :ping | :welcome(_) | :too_few_slots(_) => true
   }
 }
 

@@ -22,6 +22,7 @@ pub type Stream {
   first_wait: Duration,
   has_sent_start: Bool = false,
 }
+  claim every entry in @outbox.entries { ledger.stands_behind(@ledger, entry.message) }
 
 pub fn Stream.new(setup: Setup, now: MonotonicTime) -> Stream {
   Stream {
@@ -64,6 +65,8 @@ fn Stream.charge(edit self, message: ToPanel, now: MonotonicTime) {
 
 // Returns a message to send now. Call it until it returns none.
 pub fn Stream.next_message(edit self, now: MonotonicTime) -> ToPanel? {
+  claim if result is some(message) { ledger.stands_behind(@ledger, message) }
+
   if not @pacer.is_free(now) { return none }
 
   if (@outbox.take_due(now) else @new_message().map(fresh => (fresh, @first_wait)))
