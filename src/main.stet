@@ -21,10 +21,10 @@ type Command =
   | panel(Controller)                        // act as a panel, and draw on the terminal
 
 data Playback {
-  slots: panel.SlotCount,             // how many tiles a panel holds, from 1 to 256
-  fps: wire.Fps,                      // frames a second, from 1 to 1000
-  link: link.BitsPerSecond,           // the speed of each panel's link, from 9600 bits a second
-  round_trip: link.RoundTrip = 10ms,  // the link's delay, there and back, up to 1s
+  slots: panel.SlotCount,             // how many tiles a panel holds
+  fps: wire.Fps,                      // frames a second
+  link: link.BitsPerSecond,           // each panel's link, in bits a second
+  round_trip: link.RoundTrip = 10ms,  // the link's delay, there and back
 }
 
 data Listen {
@@ -33,7 +33,7 @@ data Listen {
 
 data Controller {
   server: settings.Peer,   // the server's HOST:PORT
-  slots: panel.SlotCount,  // how many tiles this panel holds, from 1 to 256
+  slots: panel.SlotCount,  // how many tiles this panel holds
 }
 
 Command is cli.Cli

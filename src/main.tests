@@ -11,9 +11,15 @@ fn colors_file() -> Text {
   text + "frame 5\nr\nframe\ng\nframe 5\nb\nframe\nr\n"
 }
 
+const illusions: [u8] = embed "../examples/illusions.tiles"
+
 fn with_files(scenario: fn()) {
   colors = colors_file()
-  files: [(Str, [u8])] = [("colors", colors), ("broken", "tile-size 1 1\ngrid 1")]
+  files: [(Str, [u8])] = [
+    ("colors", colors),
+    ("illusions", illusions),
+    ("broken", "tile-size 1 1\ngrid 1"),
+  ]
   scenarios.run(main, autostart: false, files: files, scenario)
 }
 
@@ -131,5 +137,29 @@ test "on a terminal, a panel draws its frames" {
   with_files(() => {
     _ = start_server(fps: 5)
     expect run_command(panel_command, has_terminal: true).stdout.count("0;0;255m▀") == 200
+  })
+}
+
+// Returns the numbers of the late frames, and their delays' total in milliseconds.
+fn late_frames(output: Str) -> (List<Int>, Int) {
+  var numbers = List<Int>(), total = 0
+  for line in output.lines() {
+    ["frame", number, _, "late", delay] = line.words().list() else continue
+    numbers.push(number.to_int() else panic("not a number"))
+    total += delay.trim_suffix("ms").to_int() else panic("not a delay")
+  }
+
+  (numbers, total)
+}
+
+test "the sample is late only within the passage that's forecast, and by no more" {
+  with_files(() => {
+    serving =
+      start_command("serve illusions --listen 127.0.0.1:8090 --slots 8 --fps 20 --link 19200")
+    output = run_command("panel --server 127.0.0.1:8090 --slots 8").stdout
+    expect serving.stdout().contains("frames 17 to 32 at 0:06.800 to 0:08.300: 9 late, by 590 ms")
+    (numbers, total) = late_frames(output)
+    expect output.lines().size == 33 and numbers.all(number => 17 <= number <= 32)
+    expect 0 < total <= 590
   })
 }
