@@ -1,0 +1,118 @@
+#!/usr/bin/env python3
+"""Plays an animation from the built server to several controllers at once, over real sockets.
+
+The controllers are written from PROTOCOL.md alone. Each loses, repeats and delays packets in both
+directions, and checks its picture against the animation after every packet.
+"""
+import heapq, itertools, os, random, select, socket, struct, subprocess, time
+
+SLOTS, CELLS, FRAMES, PANELS = 12, 6, 150, 8
+ADDRESS = ("127.0.0.1", int(os.environ["PORT"]))
+rng = random.Random(1)
+frames = [[rng.randrange(26) for _ in range(CELLS)] for _ in range(FRAMES)]
+later, order = [], itertools.count()
+
+
+def write_animation():
+    with open("show.tiles", "w") as out:
+        out.write(f"tile-size 1 1\ngrid {CELLS} 1\n")
+        for tile in range(26):
+            out.write(f"color {chr(97 + tile)} {tile:02x}0102\ntile t{tile}\n{chr(97 + tile)}\n")
+        for frame in frames:
+            out.write("frame\n" + " ".join(f"t{tile}" for tile in frame) + "\n")
+
+
+def unreliably(action, packet):
+    delays = [] if rng.random() < 0.1 else [rng.random() * 0.004]
+    if rng.random() < 0.3:
+        delays.append(rng.random())
+    for delay in delays:
+        heapq.heappush(later, (time.monotonic() + delay, next(order), action, packet))
+
+
+class Controller:
+    def __init__(self):
+        self.socket = socket.socket(socket.AF_INET, socket.SOCK_DGRAM)
+        self.socket.connect(ADDRESS)
+        self.nonce, self.stream = rng.randbytes(8), None
+        self.slots, self.queue, self.screen = [(0, b"")] * SLOTS, {}, None
+        self.shown, self.due_at, self.speak_at, self.stale_loads = 0, None, 0, 0
+
+    def fileno(self):
+        return self.socket.fileno()
+
+    def report(self, receipt=b""):
+        unreliably(self.socket.send, b"TR" + self.stream + struct.pack(">I", self.shown) + receipt)
+        self.speak_at = time.monotonic() + 0.2
+
+    def check(self, number, layout):
+        wanted = [bytes([tile, 1, 2]) for tile in frames[number]]
+        assert [self.slots[slot][1] for slot in layout] == wanted, f"frame {number} is wrong"
+
+    def receive(self, packet):
+        kind, token, body = packet[:2], packet[2:10], packet[10:]
+        if kind == b"TW" and token == self.nonce and not self.stream:
+            self.stream = body[:8]
+            assert struct.unpack(">5HI", body[8:]) == (1, 1, CELLS, 1, 100, FRAMES)
+            self.report()
+        elif token != self.stream:
+            return
+        elif kind == b"TL":
+            slot, version = struct.unpack(">BI", body[:5])
+            self.stale_loads += version < self.slots[slot][0]
+            if version > self.slots[slot][0]:
+                self.slots[slot] = (version, body[5:])
+            self.report(struct.pack(">BI", slot, self.slots[slot][0]))
+        elif kind == b"TF":
+            number, beats = struct.unpack(">IH", body[:6])
+            assert number < self.shown + 8, "the server overfilled the queue"
+            if number >= self.shown:
+                self.queue[number] = (beats, body[6:])
+            self.report(body[:4])
+        elif kind == b"TS" and self.due_at is None:
+            self.due_at = time.monotonic()
+
+        if self.screen:
+            self.check(self.shown - 1, self.screen)
+        for number, (_, layout) in self.queue.items():
+            self.check(number, layout)
+
+    def tick(self, now):
+        if self.due_at is not None and now >= self.due_at and self.shown in self.queue:
+            beats, self.screen = self.queue.pop(self.shown)
+            self.shown, self.due_at = self.shown + 1, now + beats / 100
+            self.report()
+        elif now >= self.speak_at and self.stream:
+            self.report()
+        elif now >= self.speak_at:
+            unreliably(self.socket.send, b"TH" + self.nonce + struct.pack(">H20x", SLOTS))
+            self.speak_at = now + 0.5
+
+
+def play():
+    panels = [Controller() for _ in range(PANELS)]
+    deadline = time.monotonic() + 120
+    while any(panel.shown < FRAMES for panel in panels):
+        for panel in select.select(panels, [], [], 0.001)[0]:
+            unreliably(panel.receive, panel.socket.recv(2000))
+        now = time.monotonic()
+        assert now < deadline, "a stream got stuck"
+        while later and later[0][0] <= now:
+            _, _, action, packet = heapq.heappop(later)
+            action(packet)
+        for panel in panels:
+            panel.tick(now)
+    assert all(panel.stale_loads for panel in panels), "no duplicate came late enough to matter"
+
+
+write_animation()
+options = f"--listen 127.0.0.1:{ADDRESS[1]} --slots {SLOTS} --fps 100 --link 1000000 --round-trip 4ms"
+server = subprocess.Popen(
+    [os.environ["PROGRAM"], "serve", "show.tiles", *options.split()], stdout=subprocess.PIPE, text=True
+)
+try:
+    assert any(line.startswith("listening") for line in server.stdout), "the server didn't start"
+    play()
+finally:
+    server.terminate()
+assert server.wait(10) == 0
