@@ -124,3 +124,19 @@ test "no stretch of time carries more than the link allows, repeats included" {
     }
   }
 }
+
+type Small = u8 where it <= 9
+
+// One task serves every panel, so a panic here would stop them all.
+test "a panel that reports nonsense can't break its stream" (lies: List<(Small, Small, Small)>) {
+  var stream = Stream.new(Setup.new(lettered("a b c a d b e a"), 3, lan, 10), at(0))
+  for step, (shown, slot, version) in lies {
+    _ = stream.sends(step * 10, step * 10 + 10)
+    for each_slot in 0..=slot {
+      stream.receive(Report { shown, receipt: :load(each_slot, version % 4) })
+    }
+
+    stream.receive(Report { shown, receipt: :layout(version) })
+    expect stream.outbox.entries.size <= 3 + wire.max_queued_frames + 1
+  }
+}
