@@ -20,3 +20,17 @@
    load the tile needed soonest.
 6. Staff are told beforehand of every passage that would outrun the link at their chosen speed.
 7. A panel is never sent more than its link can carry.
+
+## Other rules
+- `serve` prints the forecast and then plays, even if some passages would be late.
+- Late frames that are due within a second of each other are reported as one passage.
+- The speed that `check` suggests keeps time, and the next one up doesn't.
+- Tiles that look the same share a slot, whatever they're called.
+- A panel with more slots than `--slots` is sent only that many tiles at a time, so that the forecast
+  holds for it. One with fewer is turned away.
+- The link's speed counts 48 bytes of UDP and IP headers for each packet. After a late timer, a stream
+  may catch up by 5 ms at most.
+- The wait before a repeat doubles with each try, up to a second, or the first wait if that's longer.
+- The server plays to 1,024 panels at most. Another gets no answer until there's room.
+- A panel that joins again starts from the first frame. The server saves nothing, and reads the
+  animation only when it starts.
