@@ -56,6 +56,9 @@ pub fn Panel.receive(edit self, message: ToPanel, now: MonotonicTime) -> Report?
     stored == (old @slots)[slot] or stored.version > (old @slots)[slot].version
   }
 
+  // Only `advance` changes the frame on screen.
+  claim @shown == old @shown and @on_screen == old @on_screen
+
   match message {
     :load(load) => Report { shown: @shown, receipt: try @store(load) }
     :layout(layout) => Report { shown: @shown, receipt: try @enqueue(layout, now) }
