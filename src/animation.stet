@@ -60,6 +60,10 @@ pub fn Animation.new(
   take tiles: List<Pixels>,
   take frames: List<Frame>,
 ) -> Animation {
+  require every frame in frames {
+    every tile in frame.tiles { tile < tiles.size }
+  }
+
   var uses = List.filled(tiles.size, List<Size>())
   for number, frame in frames {
     invariant uses.size == tiles.size
