@@ -25,6 +25,10 @@ fn send(socket: net.Socket, token: u64, message: ToServer) {
 
 // Waits for one datagram, and returns its message if it has this token.
 fn receive(socket: net.Socket, token: u64, deadline: MonotonicTime) -> ToPanel? {
+  claim if succeeds and result is some(message) {
+    last wire.decode_to_panel(_) returned some(packet) and packet == Packet { token, message }
+  }
+
   var bytes = List<u8>()
   limit = deadline - Clock.monotonic()
   match tasks.limit_waits(limit, () => Udp.receive(socket, edit bytes, wire.max_datagram_bytes)) {
@@ -39,6 +43,14 @@ fn receive(socket: net.Socket, token: u64, deadline: MonotonicTime) -> ToPanel? 
 
 // Asks until it's answered, since a panel may be switched on before its server.
 fn join(socket: net.Socket, slot_count: SlotCount) -> Welcome {
+  // The welcome answers a nonce that was drawn for this call.
+  claim if succeeds {
+    last receive(_, token, _) returned some(:welcome(welcome))
+      and welcome == result
+      and last wire.random_token() returned drawn
+      and drawn == token
+  }
+
   nonce = wire.random_token()
   loop {
     send(socket, nonce, :hello(u16(slot_count)))
@@ -53,6 +65,13 @@ fn join(socket: net.Socket, slot_count: SlotCount) -> Welcome {
 
 // Returns true at the end of the animation, or false if the server goes silent first.
 fn follow(socket: net.Socket, edit panel: Panel, show: fn(Panel, Change)) -> Bool {
+  // The panel is given only messages that came with its own stream's id.
+  claim before Panel.receive(target, message, _) {
+    last receive(_, token, _) returned some(arrived)
+      and arrived == message
+      and token == target.welcome.stream
+  }
+
   id = panel.welcome.stream
   var heard_at = Clock.monotonic(), report_due_at = Clock.monotonic()
   loop {
