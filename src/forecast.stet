@@ -1,5 +1,5 @@
 // Tells staff which passages would outrun the link, by rehearsing the whole animation.
-import ./rehearsal { Rehearsal }
+import ./rehearsal { Rehearsal, Timing }
 import ./setup { Setup }
 import ./wire { Fps }
 
@@ -42,24 +42,84 @@ fn add_late_frame(edit passages: List<Passage>, frame: Size, due_at: Duration, d
   })
 }
 
-pub fn Forecast.of(setup: Setup) -> Forecast {
-  var rehearsal = Rehearsal.new(setup), warm_up = 0s, beats = 0, passages = List<Passage>()
-  while rehearsal.next_frame() is some(change) {
-    if change.number == 0 { warm_up = rehearsal.elapsed() }
-    if change.late_by > 0s {
-      add_late_frame(edit passages, change.number, 1s * beats / setup.fps, change.late_by)
+spec fn is_late(frames: [Timing], number: Int) -> Bool {
+  0 <= number < frames.size and frames[number].late_by > 0s
+}
+
+// The passage runs from one late frame to another, and its times and totals are theirs. A Duration
+// stops growing at 2^60 microseconds.
+spec fn is_accurate(passage: Passage, frames: [Timing]) -> Bool {
+  first = passage.first_frame
+  last = passage.last_frame
+  if not (first <= last and is_late(frames, first) and is_late(frames, last)) { return false }
+
+  within = frames[first..last + 1]
+  passage.starts_at == frames[first].due_at
+    and passage.ends_at == frames[last].due_at
+    and passage.late_frames == within.count(frame => frame.late_by > 0s)
+    and passage.delay.micros() == min(within.sum(frame => max(frame.late_by.micros(), 0)), 1 << 60)
+}
+
+// After its first, each late frame of the passage is due within a second of an earlier one.
+spec fn is_unbroken(passage: Passage, frames: [Timing]) -> Bool {
+  every number in passage.first_frame + 1..passage.last_frame + 1 {
+    if is_late(frames, number) {
+      any earlier in passage.first_frame..number {
+        is_late(frames, earlier) and frames[number].due_at - frames[earlier].due_at <= 1s
+      }
+    }
+  }
+}
+
+// The passages have each late frame among the first `count`, and a calm second keeps them apart.
+spec fn lists_late_frames(passages: [Passage], frames: [Timing], count: Int) -> Bool {
+  (every number in 0..count {
+    if is_late(frames, number) {
+      any passage in passages { passage.first_frame <= number <= passage.last_frame }
+    }
+  })
+    and (every passage in passages {
+      passage.last_frame < count and is_accurate(passage, frames) and is_unbroken(passage, frames)
+    })
+    and every i in 1..passages.size {
+      passages[i - 1].last_frame < passages[i].first_frame
+        and passages[i].starts_at - passages[i - 1].ends_at > 1s
+    }
+}
+
+fn find_passages(frames: [Timing]) -> List<Passage> {
+  claim lists_late_frames(result, frames, frames.size)
+
+  var passages = List<Passage>()
+  for number, frame in frames {
+    invariant lists_late_frames(passages, frames, number)
+    invariant if passages.last() is some(passage) {
+      every later in passage.last_frame + 1..number { not is_late(frames, later) }
     }
 
-    beats += setup.show.frames[change.number].beats
+    if frame.late_by > 0s {
+      add_late_frame(edit passages, number, frame.due_at, frame.late_by)
+    }
   }
 
-  Forecast { warm_up, length: 1s * beats / setup.fps, load_count: rehearsal.load_count(), passages }
+  passages
+}
+
+pub fn Forecast.of(setup: Setup) -> Forecast {
+  spec rehearsed = rehearsal.play(setup).frames
+  claim lists_late_frames(result.passages, rehearsed, setup.show.frames.size)
+
+  // Staff get the all-clear only if no frame is late, by however little.
+  claim result.passages.is_empty() == every frame in rehearsed { frame.late_by <= 0s }
+
+  rehearsal.Outcome { warm_up, length, load_count, frames } = rehearsal.play(setup)
+  Forecast { warm_up, length, load_count, passages: find_passages(frames) }
 }
 
 fn keeps_time_at(take setup: Setup, fps: Fps) -> Bool {
   setup.fps = fps
-  var rehearsal = Rehearsal.new(setup)
-  while rehearsal.next_frame() is some(change) {
+  var trial = Rehearsal.new(setup)
+  while trial.next_frame() is some(change) {
     if change.late_by > 0s { return false }
   }
 
@@ -94,6 +154,11 @@ fn Passage.line(self) -> Text {
 }
 
 pub fn Forecast.lines(self, setup: Setup) -> List<Text> {
+  // The third line is the verdict, and each passage has a line after it.
+  claim result.size == 3 + @passages.size
+  claim (result[2] == "Every frame is on time.") == @passages.is_empty()
+  claim every i, passage in @passages { result[3 + i] == "  {passage.line()}" }
+
   show = setup.show
   verdict = match @passages.size {
     0 => "Every frame is on time."

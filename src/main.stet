@@ -52,6 +52,9 @@ fn load_setup(path: Path, playback: Playback) -> Setup {
 }
 
 fn check(setup: Setup) -> u8 {
+  claim result == if Forecast.of(setup).passages.is_empty() { 0 } else { 1 }
+  claim every line in Forecast.of(setup).lines(setup) { Console.print(line) called }
+
   outlook = Forecast.of(setup)
   for line in outlook.lines(setup) { Console.print(line) }
   if outlook.passages.is_empty() { return 0 }

@@ -48,6 +48,14 @@ test "check passes with more slots, a lower speed or a faster link" {
   })
 }
 
+test "check allows for the round trip, and says so if no speed would do" {
+  with_files(() => {
+    result = run_command("check colors --slots 2 --fps 10 --link 100000 --round-trip 500ms")
+    expect result.exit_code == 1
+      and result.stdout.ends_with("It wouldn't keep time even at 1 fps.\n")
+  })
+}
+
 test "a file that's missing, has a mistake or can't fit is refused" {
   with_files(() => {
     options = "--slots 1 --fps 10 --link 100000"

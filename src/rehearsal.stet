@@ -47,9 +47,9 @@ pub fn Rehearsal.new(setup: Setup) -> Rehearsal {
   }
 }
 
-pub fn Rehearsal.elapsed(self) -> Duration { @now - began_at }
+fn Rehearsal.elapsed(self) -> Duration { @now - began_at }
 
-pub fn Rehearsal.load_count(self) -> Int { @panel.slots.sum(stored => Int(stored.version)) }
+fn Rehearsal.load_count(self) -> Int { @panel.slots.sum(stored => Int(stored.version)) }
 
 fn Rehearsal.report(edit self, report: Report) {
   @up.send(report, wire.encode_to_server(0, :report(report)).size, @now)
@@ -58,6 +58,14 @@ fn Rehearsal.report(edit self, report: Report) {
 
 // Runs until the next frame goes on screen. Returns none once they all have.
 pub fn Rehearsal.next_frame(edit self) -> Change? {
+  claim if result is some(change) {
+    change.number == old @panel.shown and @panel.shown == change.number + 1
+  } else {
+    @panel.shown == old @panel.shown and @panel.shown == @panel.welcome.frame_count
+  }
+
+  claim @panel.welcome == old @panel.welcome
+
   while @panel.ends_at() is none {
     while @up.take_arrived(@now) is some(report) { @stream.receive(report) }
     while @stream.next_message(@now) is some(message) {
@@ -78,4 +86,28 @@ pub fn Rehearsal.next_frame(edit self) -> Change? {
   }
 
   none
+}
+
+// `due_at` is when a frame would go on screen if none were late, counting from the first.
+pub data Timing { due_at: Duration, late_by: Duration }
+
+pub data Outcome { warm_up: Duration, length: Duration, load_count: Int, frames: List<Timing> }
+
+pub fn play(setup: Setup) -> Outcome {
+  // Every frame is there, with the delay that the panel found.
+  claim result.frames.size == setup.show.frames.size
+  claim every Rehearsal.next_frame(_) returned answer {
+    if answer is some(change) {
+      change.number < result.frames.size and result.frames[change.number].late_by == change.late_by
+    }
+  }
+
+  var rehearsal = Rehearsal.new(setup), warm_up = 0s, beats = 0, frames = List<Timing>()
+  while rehearsal.next_frame() is some(change) {
+    if change.number == 0 { warm_up = rehearsal.elapsed() }
+    frames.push(Timing { due_at: 1s * beats / setup.fps, late_by: change.late_by })
+    beats += setup.show.frames[change.number].beats
+  }
+
+  Outcome { warm_up, length: 1s * beats / setup.fps, load_count: rehearsal.load_count(), frames }
 }

@@ -1,11 +1,7 @@
 import random
 import ./samples { lettered }
 
-fn delays(setup: Setup) -> List<Duration> {
-  var rehearsal = Rehearsal.new(setup), all = List<Duration>()
-  while rehearsal.next_frame() is some(change) { all.push(change.late_by) }
-  all
-}
+fn delays(setup: Setup) -> List<Duration> { play(setup).frames.map(frame => frame.late_by) }
 
 // A tile of 20 by 20 takes 101.04 ms at this speed, a report about 5 ms, and so does a layout.
 const slow = Link { speed: 100_000, round_trip: 10ms }
