@@ -75,10 +75,22 @@ pub fn Animation.new(
   Animation { shape, tiles, frames, uses }
 }
 
-// Returns the first frame from `start` on that uses the tile, or the number of frames if none does.
+// The first frame from `start` on that uses the tile, or the number of frames if none does.
+pub spec fn first_use(frames: [Frame], tile: TileId, start: Int) -> Int {
+  decreases frames.size - start
+  claim result == frames.size
+    or (max(start, 0) <= result < frames.size and frames[result].tiles.has(tile))
+  claim every number in max(start, 0)..result { not frames[number].tiles.has(tile) }
+
+  if start >= frames.size { return frames.size }
+  if start >= 0 and frames[start].tiles.has(tile) { return start }
+  first_use(frames, tile, start + 1)
+}
+
 pub fn Animation.next_use(self, tile: TileId, start: Size) -> Size {
   claim result == @frames.size or (start <= result and @frames[result].tiles.has(tile))
   claim every number in start..result { not @frames[number].tiles.has(tile) }
+  claim result == first_use(@frames, tile, start)
 
   numbers = @uses[tile]
   numbers.get(numbers.partition_point(number => number < start)) else @frames.size

@@ -30,6 +30,21 @@ pub type Ledger {
       }
   }
 
+  // A slot is kept only for a released frame that uses its tile.
+  claim every slot in @slots {
+    slot.needed_until <= @released
+      and if slot.needed_until > 0 {
+        slot.tile is some(tile) and @show.frames[slot.needed_until - 1].tiles.has(tile)
+      }
+  }
+
+  // No tile is dropped between its frame's release and the report of a later one.
+  claim every number in max(@shown - 1, 0)..@released {
+    every tile in @show.frames[number].tiles {
+      any slot in @slots { slot.tile == tile and slot.needed_until > number }
+    }
+  }
+
 pub spec fn is_in_place(layout: Layout, frame: Frame, slots: [Slot]) -> Bool {
   layout.slots.size == frame.cells.size and every cell, slot in layout.slots {
     slot < slots.size
@@ -97,6 +112,13 @@ fn find_confirmed(slots: [Slot], tile: TileId) -> Int? {
 
 // Whether the panel has room for the next frame's layout, and all its tiles are confirmed.
 pub fn Ledger.can_release(self) -> Bool {
+  claim result
+    == (@released < @show.frames.size
+      and @released < @shown + 8
+      and every tile in @show.frames[@released].tiles {
+        any slot in @slots { slot.tile == tile and slot.is_confirmed }
+      })
+
   @released < min(@shown + wire.max_queued_frames, @show.frames.size)
     and @show.frames[@released].tiles.all(tile => find_confirmed(@slots, tile) is not none)
 }

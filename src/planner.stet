@@ -1,8 +1,8 @@
 // Decides what to load next, and where. It takes the missing tile that's needed soonest, and
 // replaces the tile that's needed furthest in the future, as soon as that's a good trade. So
 // whenever the link is quiet, the slots fill up with what's coming.
-import ./animation { Animation, TileId }
-import ./ledger { Ledger }
+import ./animation { TileId }
+import ./ledger { Ledger, Slot }
 
 // A tile that isn't in any slot, and the frame that needs it next.
 data Missing { frame: Size, tile: TileId }
@@ -13,42 +13,157 @@ pub data Choice { slot: Size, tile: TileId, for_frame: Size }
 
 pub type Planner { missing: Heap<Missing> }
 
-pub fn Planner.new(show: Animation) -> Planner {
-  var missing =
-    List.filled_by(show.tiles.size, tile => Missing { frame: show.next_use(tile, 0), tile })
+pub spec fn holds(slots: [Slot], tile: Int) -> Bool {
+  any slot in slots { slot.tile == tile }
+}
+
+// The next frame to use a tile, counting from the one on screen. An empty slot's is never.
+pub spec fn needed_at(books: Ledger, tile: TileId?) -> Int {
+  if tile is some(id) {
+    animation.first_use(books.show.frames, id, max(books.shown - 1, 0))
+  } else {
+    books.show.frames.size
+  }
+}
+
+// Rule 5. No missing tile is needed sooner than the one that's loaded, and no slot's tile is needed
+// later than the one that's replaced.
+pub spec fn is_best_trade(books: Ledger, slot: Int, tile: TileId) -> Bool {
+  0 <= slot < books.slots.size
+    and tile < books.show.tiles.size
+    and not holds(books.slots, tile)
+    and needed_at(books, tile) < needed_at(books, books.slots[slot].tile)
+    and (every other in 0..books.show.tiles.size {
+      holds(books.slots, other) or needed_at(books, tile) <= needed_at(books, other)
+    })
+    and every other in books.slots {
+      needed_at(books, other.tile) <= needed_at(books, books.slots[slot].tile)
+    }
+}
+
+// No missing tile is needed sooner than any that's in a slot, so no load would help.
+pub spec fn is_stocked(books: Ledger) -> Bool {
+  every tile in 0..books.show.tiles.size {
+    holds(books.slots, tile)
+      or every slot in books.slots { needed_at(books, slot.tile) <= needed_at(books, tile) }
+  }
+}
+
+// The heap has just the tiles that are still to be used and aren't in `slots`, once each.
+pub spec fn Planner.tracks(self, books: Ledger, slots: [Slot]) -> Bool {
+  items = @missing.items()
+  is_heap(items, is_sooner)
+    and (every i, slot in slots {
+      if slot.tile is some(tile) {
+        tile < books.show.tiles.size and every j in 0..i { slots[j].tile != tile }
+      }
+    })
+    and (every item in items {
+      item.tile < books.show.tiles.size
+        and item.frame == needed_at(books, item.tile)
+        and not holds(slots, item.tile)
+        and items.count_of(item) == 1
+    })
+    and every tile in 0..books.show.tiles.size {
+      holds(slots, tile)
+        or needed_at(books, tile) == books.show.frames.size
+        or any item in items { item.tile == tile }
+    }
+}
+
+pub fn Planner.new(ledger: Ledger) -> Planner {
+  proved require every slot in ledger.slots { slot.tile is none }
+  claim result.tracks(ledger, ledger.slots)
+
+  show = ledger.show
+  var missing = List.filled_by(show.tiles.size, tile => Missing {
+    frame: show.next_use(tile, ledger.first_needed()),
+    tile,
+  })
+
   missing.retain(each => each.frame < show.frames.size)
   Planner { missing: Heap.of(missing, is_sooner) }
 }
 
 // An empty slot counts as one whose tile is never used again.
-pub fn next_use_of_slot(ledger: Ledger, slot: Size) -> Size {
+fn next_use_of_slot(ledger: Ledger, slot: Size) -> Size {
+  claim result == needed_at(ledger, ledger.slots[slot].tile)
+
   tile = ledger.slots[slot].tile else return ledger.show.frames.size
   ledger.show.next_use(tile, ledger.first_needed())
 }
 
 // Returns a load that's worth making now, which the caller has to make before it asks again.
 pub fn Planner.choose(edit self, ledger: Ledger) -> Choice? {
+  proved require @tracks(ledger, ledger.slots)
+
   claim if result is some(choice) {
     choice.slot < ledger.slots.size and not ledger.is_needed(choice.slot)
   }
 
-  // No slot's tile is needed later than the one that's replaced, and the new tile is needed sooner.
   claim if result is some(choice) {
-    choice.for_frame < next_use_of_slot(ledger, choice.slot)
-      and every slot in 0..ledger.slots.size {
-        next_use_of_slot(ledger, slot) <= next_use_of_slot(ledger, choice.slot)
-      }
+    is_best_trade(ledger, choice.slot, choice.tile)
+      and choice.for_frame == needed_at(ledger, choice.tile)
+  } else {
+    is_stocked(ledger)
   }
 
+  claim if result is some(choice) {
+    @tracks(ledger, ledger.slots.with_item_at(choice.slot, Slot { tile: choice.tile }))
+  } else {
+    identical(self, old self)
+  }
+
+  proof heap_root_is_minimum(@missing.items(), is_sooner)
   wanted = copy try @missing.peek()
   next_uses = List.filled_by(ledger.slots.size, slot => next_use_of_slot(ledger, slot))
   slot = try next_uses.find_max_by(frame => frame)
   if next_uses[slot] <= wanted.frame or ledger.is_needed(slot) { return none }
 
+  spec before = @missing.items()
   @missing.pop(is_sooner)
+  spec rest = @missing.items()
+  prove every item in rest {
+    before.has(item) and item != wanted and rest.count_of(item) == 1
+  } by {
+    permutation_count_of(rest + [wanted], before, item)
+  }
+
+  prove every item in before { item == wanted or rest.has(item) } by {
+    permutation_count_of(rest + [wanted], before, item)
+  }
+
   if ledger.slots[slot].tile is some(tile) and next_uses[slot] < ledger.show.frames.size {
     @missing.push(Missing { frame: next_uses[slot], tile }, is_sooner)
+    spec evicted = Missing { frame: next_uses[slot], tile }
+    prove not rest.has(evicted)
+    prove every item in @missing.items() { @missing.items().count_of(item) == 1 } by {
+      permutation_count_of(@missing.items(), rest + [evicted], item)
+    }
+
+    prove every item in rest + [evicted] { @missing.items().has(item) } by {
+      permutation_count_of(@missing.items(), rest + [evicted], item)
+    }
+  }
+
+  spec after = ledger.slots.with_item_at(slot, Slot { tile: wanted.tile })
+  prove holds(after, wanted.tile) by { prove after[slot].tile == wanted.tile }
+  prove every tile in 0..ledger.show.tiles.size {
+    holds(after, tile)
+      == (tile == wanted.tile or (holds(ledger.slots, tile) and ledger.slots[slot].tile != tile))
   }
 
   Choice { slot, tile: wanted.tile, for_frame: wanted.frame }
+}
+
+// The heap stays right once the chosen load is made, or when more frames are shown, since a panel
+// can't get past a frame whose tile is missing.
+pub proof fn stays_on_track(planner: Planner, before: Ledger, slots: [Slot], after: Ledger) {
+  require planner.tracks(before, slots), after.show == before.show
+  require after.slots.size == slots.size
+  require every i, slot in after.slots { slot.tile == slots[i].tile }
+  require after.shown == before.shown
+    or (slots == before.slots and before.shown <= after.shown <= before.released)
+
+  claim planner.tracks(after, after.slots)
 }

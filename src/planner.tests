@@ -7,7 +7,7 @@ fn letter(tile: TileId) -> Char { Char('a' + u8(tile)) }
 // between them, as "+c" for an empty slot or "a>c" for a replacement.
 fn history(words: Str, slot_count: panel.SlotCount) -> Text {
   show = lettered(words)
-  var ledger = Ledger.new(show, slot_count), planner = Planner.new(show), events = List<Text>()
+  var ledger = Ledger.new(show, slot_count), planner = Planner.new(ledger), events = List<Text>()
   for number in 0..show.frames.size {
     while planner.choose(ledger) is some(Choice { slot, tile, .. }) {
       before = ledger.slots[slot].tile.map(old_tile => "{letter(old_tile)}>") else "+"
@@ -57,7 +57,7 @@ fn frames_until(words: [Text], start: Int, tile: TileId?) -> Int {
 test "every choice is the one that reading ahead gives" (pairs: Pairs, spare: Spare) {
   words = pairs.map(((a, b)) => "{Char(a)}{Char(b)}")
   show = lettered(words.join(" "))
-  var ledger = Ledger.new(show, show.slots_needed() + spare), planner = Planner.new(show)
+  var ledger = Ledger.new(show, show.slots_needed() + spare), planner = Planner.new(ledger)
   for number in 0..words.size {
     on_screen = max(number - 1, 0)
     loop {

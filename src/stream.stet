@@ -23,12 +23,14 @@ pub type Stream {
   has_sent_start: Bool = false,
 }
   claim every entry in @outbox.entries { ledger.stands_behind(@ledger, entry.message) }
+  claim @planner.tracks(@ledger, @ledger.slots)
 
 pub fn Stream.new(setup: Setup, now: MonotonicTime) -> Stream {
+  books = Ledger.new(setup.show, setup.slot_count)
   Stream {
-    ledger: Ledger.new(setup.show, setup.slot_count),
+    ledger: books,
     outbox: Outbox.new(),
-    planner: Planner.new(setup.show),
+    planner: Planner.new(books),
     pacer: Pacer.new(setup.link, now),
     first_wait: time_for_answer(setup.link),
   }
@@ -37,16 +39,60 @@ pub fn Stream.new(setup: Setup, now: MonotonicTime) -> Stream {
 pub fn Stream.is_finished(self) -> Bool { @ledger.shown == @ledger.show.frames.size }
 
 pub fn Stream.receive(edit self, report: Report) {
+  claim has_same_tiles(old @ledger, @ledger)
+
   if report.receipt is :load(slot, version) { @ledger.confirm(slot, version) }
   @ledger.note_shown(report.shown)
+  proof planner.stays_on_track(@planner, old @ledger, (old @ledger).slots, @ledger)
   @outbox.acknowledge(report)
+}
+
+spec fn has_same_tiles(before: Ledger, after: Ledger) -> Bool {
+  after.show == before.show
+    and after.slots.size == before.slots.size
+    and every i, slot in after.slots { slot.tile == before.slots[i].tile }
+}
+
+// A slot's record changes only for the best trade, and then the message loads that tile, under a
+// newer version that's yet to be confirmed.
+spec fn trades_well(before: Ledger, after: Ledger, sent: ToPanel?) -> Bool {
+  after.show == before.show
+    and after.slots.size == before.slots.size
+    and every i, slot in after.slots {
+      earlier = before.slots[i]
+      if sent is some(:load(load)) and load.slot == i and slot.version > earlier.version {
+        slot.tile is some(tile)
+          and planner.is_best_trade(before, i, tile)
+          and load.pixels == after.show.tiles[tile]
+          and load.version == slot.version
+          and not slot.is_confirmed
+      } else {
+        slot.tile == earlier.tile
+          and slot.version == earlier.version
+          and slot.is_confirmed == earlier.is_confirmed
+      }
+    }
+}
+
+spec fn is_caught_up(books: Ledger) -> Bool {
+  planner.is_stocked(books) and not books.can_release()
 }
 
 // A layout goes before a load, since a missing tile can only be for a later frame.
 fn Stream.new_message(edit self) -> ToPanel? {
-  if @ledger.release() is some(layout) { return :layout(layout) }
+  claim trades_well(old @ledger, @ledger, result)
+  claim if result is not some(:load(_) | :layout(_)) { is_caught_up(@ledger) and result != :ping }
+
+  if @ledger.release() is some(layout) {
+    proof planner.stays_on_track(@planner, old @ledger, (old @ledger).slots, @ledger)
+    return :layout(layout)
+  }
+
   if @planner.choose(@ledger) is some(choice) {
-    return :load(@ledger.load(choice.slot, choice.tile))
+    spec planned = @ledger.slots.with_item_at(choice.slot, ledger.Slot { tile: choice.tile })
+    load = @ledger.load(choice.slot, choice.tile)
+    proof planner.stays_on_track(@planner, old @ledger, planned, @ledger)
+    return :load(load)
   }
 
   // The panel starts with its slots and its queue as full as they can be.
@@ -66,6 +112,10 @@ fn Stream.charge(edit self, message: ToPanel, now: MonotonicTime) {
 // Returns a message to send now. Call it until it returns none.
 pub fn Stream.next_message(edit self, now: MonotonicTime) -> ToPanel? {
   claim if result is some(message) { ledger.stands_behind(@ledger, message) }
+  claim trades_well(old @ledger, @ledger, result)
+
+  // A free link stays quiet only if there's no frame to release and no load that would help.
+  claim if result is none and @pacer.free_at <= now { is_caught_up(@ledger) }
 
   if not @pacer.is_free(now) { return none }
 
