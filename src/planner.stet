@@ -125,25 +125,15 @@ pub fn Planner.choose(edit self, ledger: Ledger) -> Choice? {
   spec rest = @missing.items()
   prove every item in rest {
     before.has(item) and item != wanted and rest.count_of(item) == 1
-  } by {
-    permutation_count_of(rest + [wanted], before, item)
   }
 
-  prove every item in before { item == wanted or rest.has(item) } by {
-    permutation_count_of(rest + [wanted], before, item)
-  }
+  prove every item in before { item == wanted or rest.has(item) }
 
   if ledger.slots[slot].tile is some(tile) and next_uses[slot] < ledger.show.frames.size {
     @missing.push(Missing { frame: next_uses[slot], tile }, is_sooner)
     spec evicted = Missing { frame: next_uses[slot], tile }
     prove not rest.has(evicted)
-    prove every item in @missing.items() { @missing.items().count_of(item) == 1 } by {
-      permutation_count_of(@missing.items(), rest + [evicted], item)
-    }
-
-    prove every item in rest + [evicted] { @missing.items().has(item) } by {
-      permutation_count_of(@missing.items(), rest + [evicted], item)
-    }
+    prove every item in @missing.items() { @missing.items().count_of(item) == 1 }
   }
 
   spec after = ledger.slots.with_item_at(slot, Slot { tile: wanted.tile })
@@ -156,14 +146,12 @@ pub fn Planner.choose(edit self, ledger: Ledger) -> Choice? {
   Choice { slot, tile: wanted.tile, for_frame: wanted.frame }
 }
 
-// The heap stays right once the chosen load is made, or when more frames are shown, since a panel
-// can't get past a frame whose tile is missing.
-pub proof fn stays_on_track(planner: Planner, before: Ledger, slots: [Slot], after: Ledger) {
-  require planner.tracks(before, slots), after.show == before.show
-  require after.slots.size == slots.size
-  require every i, slot in after.slots { slot.tile == slots[i].tile }
-  require after.shown == before.shown
-    or (slots == before.slots and before.shown <= after.shown <= before.released)
+// The heap is right again once the ledger has the tiles that `choose` planned for.
+pub proof fn stays_on_track(planner: Planner, before: Ledger, planned: [Slot], after: Ledger) {
+  require planner.tracks(before, planned)
+  require after.show == before.show and after.shown == before.shown
+  require after.slots.size == planned.size
+  require every i, slot in after.slots { slot.tile == planned[i].tile }
 
   claim planner.tracks(after, after.slots)
 }

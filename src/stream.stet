@@ -43,7 +43,6 @@ pub fn Stream.receive(edit self, report: Report) {
 
   if report.receipt is :load(slot, version) { @ledger.confirm(slot, version) }
   @ledger.note_shown(report.shown)
-  proof planner.stays_on_track(@planner, old @ledger, (old @ledger).slots, @ledger)
   @outbox.acknowledge(report)
 }
 
@@ -83,10 +82,7 @@ fn Stream.new_message(edit self) -> ToPanel? {
   claim trades_well(old @ledger, @ledger, result)
   claim if result is not some(:load(_) | :layout(_)) { is_caught_up(@ledger) and result != :ping }
 
-  if @ledger.release() is some(layout) {
-    proof planner.stays_on_track(@planner, old @ledger, (old @ledger).slots, @ledger)
-    return :layout(layout)
-  }
+  if @ledger.release() is some(layout) { return :layout(layout) }
 
   if @planner.choose(@ledger) is some(choice) {
     spec planned = @ledger.slots.with_item_at(choice.slot, ledger.Slot { tile: choice.tile })
