@@ -1,6 +1,6 @@
 // The server's side of one panel's stream: what to send next, and when.
 import ./ledger { Ledger }
-import ./link { Link, Pacer }
+import ./link { Link, Pacer, Sent }
 import ./outbox { Outbox }
 import ./planner { Planner }
 import ./setup { Setup }
@@ -18,7 +18,7 @@ pub type Stream {
   pub readonly ledger: Ledger,
   pub readonly outbox: Outbox,
   planner: Planner,
-  pacer: Pacer,
+  pub readonly pacer: Pacer,
   first_wait: Duration,
   has_sent_start: Bool = false,
 }
@@ -26,6 +26,8 @@ pub type Stream {
   claim @planner.tracks(@ledger, @ledger.slots)
 
 pub fn Stream.new(setup: Setup, now: MonotonicTime) -> Stream {
+  claim result.ledger.show == setup.show and result.pacer.link == setup.link
+
   books = Ledger.new(setup.show, setup.slot_count)
   Stream {
     ledger: books,
@@ -39,7 +41,7 @@ pub fn Stream.new(setup: Setup, now: MonotonicTime) -> Stream {
 pub fn Stream.is_finished(self) -> Bool { @ledger.shown == @ledger.show.frames.size }
 
 pub fn Stream.receive(edit self, report: Report) {
-  claim has_same_tiles(old @ledger, @ledger)
+  claim has_same_tiles(old @ledger, @ledger) and identical(@pacer, old @pacer)
 
   if report.receipt is :load(slot, version) { @ledger.confirm(slot, version) }
   @ledger.note_shown(report.shown)
@@ -109,6 +111,17 @@ fn Stream.charge(edit self, message: ToPanel, now: MonotonicTime) {
 pub fn Stream.next_message(edit self, now: MonotonicTime) -> ToPanel? {
   claim if result is some(message) { ledger.stands_behind(@ledger, message) }
   claim trades_well(old @ledger, @ledger, result)
+
+  // The pacer is charged for each message, repeats and pings included, at its size on the wire.
+  claim @pacer.link == old @pacer.link
+  claim if result is some(message) {
+    every id: u64 {
+      @pacer.sent
+        == old @pacer.sent + [Sent { at: now, bytes: wire.encode_to_panel(id, message).size }]
+    }
+  } else {
+    identical(@pacer, old @pacer)
+  }
 
   // A free link stays quiet only if there's no frame to release and no load that would help.
   claim if result is none and @pacer.free_at <= now { is_caught_up(@ledger) }
