@@ -9,6 +9,9 @@
   screen stays there, and the rest of the animation plays that much later.
 - **Do the panels have to play in step?** We assume not. Each plays from the first frame when it
   joins, once through, and has a link of its own.
+- **Does rule 7 cover an address that hasn't joined?** Its answers aren't paced, since that would
+  take a record for each address, and they can be forged. It gets at most one answer for each hello,
+  no longer than the hello, so the two hellos a second that a panel sends fit the slowest link.
 
 ## Rules that must always hold
 1. A frame is released only after all its tiles are confirmed in the right slots.
@@ -30,6 +33,8 @@
   holds for it. One with fewer is turned away.
 - The link's speed counts 48 bytes of UDP and IP headers for each packet. After a late timer, a stream
   may catch up by 5 ms at most.
+- A panel that has a stream gets the answer to a hello when its link is next free, and one answer
+  serves for all the hellos that came meanwhile.
 - The wait before a repeat doubles with each try, up to a second, or the first wait if that's longer.
 - The server plays to 1,024 panels at most. Another gets no answer until there's room.
 - A panel that joins again starts from the first frame. The server saves nothing, and reads the

@@ -1,5 +1,6 @@
 // Lets panels join, and keeps a stream for each. A `Peer` is whatever says where a packet came
 // from.
+import ./link { Sent }
 import ./setup { Setup }
 import ./stream { Stream }
 import ./wire { Report, ToPanel }
@@ -12,7 +13,13 @@ const max_offers = 4096
 
 data Offer<Peer> { id: u64, peer: Peer, made_at: MonotonicTime }
 
-type Session { id: u64, stream: Stream, heard_at: MonotonicTime, wake_at: MonotonicTime }
+type Session {
+  id: u64,
+  stream: Stream,
+  heard_at: MonotonicTime,
+  wake_at: MonotonicTime,
+  answer: List<u8>? = none,  // to the peer's latest hello, while it waits for the link
+}
 
 pub table Event | text: LogLine {
   joined        | "joined"
@@ -29,9 +36,27 @@ pub type Hub<Peer: Key + Plain> {
 
 pub fn Hub.new<Peer: Key + Plain>(take setup: Setup) -> Hub<Peer> { Hub { setup } }
 
-// Returns the answer to a hello. `new_id` has to be random. A panel that there's no room for gets
-// no answer, and keeps asking.
-pub fn Hub.greet(edit self, peer: Peer, slots: u16, new_id: u64, now: MonotonicTime) -> ToPanel? {
+// Returns the datagram that answers a hello, unless the peer has a stream. The two share a link, so
+// then it's left for `poll` to send. `new_id` has to be random.
+pub fn Hub.greet(
+  edit self,
+  peer: Peer,
+  nonce: u64,
+  slots: u16,
+  new_id: u64,
+  now: MonotonicTime,
+) -> List<u8>? {
+  claim if (old @sessions).has(peer) { result is none }
+
+  answer = wire.encode_to_panel(nonce, try @make_offer(peer, slots, new_id, now))
+  edit session = @sessions.get(peer) else return answer
+  session.answer = answer
+  session.wake_at = now
+  none
+}
+
+// A panel that there's no room for gets no answer, and keeps asking.
+fn Hub.make_offer(edit self, peer: Peer, slots: u16, new_id: u64, now: MonotonicTime) -> ToPanel? {
   if slots < @setup.slot_count { return :too_few_slots(u16(@setup.slot_count)) }
   if not @has_room_for(peer) { return none }
 
@@ -52,11 +77,24 @@ fn Hub.accept_offer(edit self, peer: Peer, id: u64, now: MonotonicTime) {
   if not is_offered or not @has_room_for(peer) { return }
 
   @offers.retain(offer => offer.peer != peer)
-  @sessions[peer] = Session { id, stream: Stream.new(@setup, now), heard_at: now, wake_at: now }
   @events.push((peer, :joined))
+  if edit @sessions.get(peer) is some(session) {
+    session.stream.restart(@setup, now)
+    session.id = id
+    session.heard_at = now
+    session.wake_at = now
+    session.answer = none
+  } else {
+    @sessions[peer] = Session { id, stream: Stream.new(@setup, now), heard_at: now, wake_at: now }
+  }
 }
 
 pub fn Hub.receive(edit self, peer: Peer, id: u64, report: Report, now: MonotonicTime) {
+  // Joining again doesn't make the pacer forget what it has sent.
+  claim if (old @sessions).get(peer) is some(before) {
+    @sessions.get(peer) is some(after) and identical(after.stream.pacer, before.stream.pacer)
+  }
+
   if edit @sessions.get(peer) is some(session) and session.id == id {
     session.stream.receive(report)
     session.heard_at = now
@@ -72,6 +110,21 @@ fn Session.ending(self, now: MonotonicTime) -> Event? {
   if now - @heard_at >= wire.max_silence { :went_silent } else { none }
 }
 
+// Returns a datagram to send now. Call it until it returns none.
+fn Session.next_datagram(edit self, now: MonotonicTime) -> List<u8>? {
+  // The pacer is charged for every byte that leaves.
+  claim @stream.pacer.link == old @stream.pacer.link
+  claim @stream.pacer.sent
+    == if result is some(datagram) {
+      old @stream.pacer.sent + [Sent { at: now, bytes: datagram.size }]
+    } else {
+      old @stream.pacer.sent
+    }
+
+  if @answer is some(answer) and @stream.lend_link(answer.size, now) { return @answer.take() }
+  wire.encode_to_panel(@id, try @stream.next_message(now))
+}
+
 // Ends the streams that are over, and returns the datagrams that the others send now.
 pub fn Hub.poll(edit self, now: MonotonicTime) -> List<(Peer, List<u8>)> {
   var datagrams = List<(Peer, List<u8>)>(), ended = List<(Peer, Event)>()
@@ -82,10 +135,7 @@ pub fn Hub.poll(edit self, now: MonotonicTime) -> List<(Peer, List<u8>)> {
       continue
     }
 
-    while session.stream.next_message(now) is some(message) {
-      datagrams.push((peer, wire.encode_to_panel(session.id, message)))
-    }
-
+    while session.next_datagram(now) is some(datagram) { datagrams.push((peer, datagram)) }
     session.wake_at = min(session.stream.wake_at(now), session.heard_at + wire.max_silence)
   }
 

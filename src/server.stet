@@ -25,8 +25,8 @@ fn Server.handle(edit self, peer: net.Peer, bytes: [u8]) {
   match packet.message {
     :report(report) => @hub.receive(peer, packet.token, report, now)
     :hello(slots) => {
-      answer = @hub.greet(peer, slots, wire.random_token(), now) else return
-      @send(peer, wire.encode_to_panel(packet.token, answer))
+      answer = @hub.greet(peer, packet.token, slots, wire.random_token(), now) else return
+      @send(peer, answer)
     }
   }
 }

@@ -98,3 +98,27 @@ test "a shutdown doesn't wait for a stream" {
     expect since.exit_codes() == [0] and checkpoint().at - since.at < 1000
   })
 }
+
+// At this speed the link carries 1,200 bytes a second, and a tile takes 1,263 with its headers.
+test "a panel that joins again is sent no more than its link can carry" {
+  tile = "{"x".repeat(20)}\n".repeat(20)
+  scenarios.run(
+    main.main,
+    settings: "serve big --listen 127.0.0.1:8090 --slots 2 --fps 1 --link 9600".words().list(),
+    files: [("big", "tile-size 20 20\ngrid 1 1\ncolor x 010203\ntile a\n{tile}frame\na\n")],
+    () => {
+      udp_connect_to("panel", 8090)
+      began_at = checkpoint().at
+      for _ in 0..4 {
+        answer = write_bytes("panel", wire.encode_to_server(nonce, :hello(2)), 2s).bytes()
+        some(:welcome(welcome)) =
+          wire.decode_to_panel(answer.first_items(32))?.message else panic("no welcome came")
+        expect write_bytes("panel", wire.encode_to_server(welcome.stream, nothing_yet), 2s)
+            .bytes().size
+          == 1215
+      }
+
+      expect checkpoint().at - began_at >= 3 * 1263 * 1000 / 1200
+    },
+  )
+}

@@ -20,6 +20,7 @@ pub type Stream {
   planner: Planner,
   pub readonly pacer: Pacer,
   first_wait: Duration,
+  ping_at: MonotonicTime,
   has_sent_start: Bool = false,
 }
   claim every entry in @outbox.entries { ledger.stands_behind(@ledger, entry.message) }
@@ -35,7 +36,30 @@ pub fn Stream.new(setup: Setup, now: MonotonicTime) -> Stream {
     planner: Planner.new(books),
     pacer: Pacer.new(setup.link, now),
     first_wait: time_for_answer(setup.link),
+    ping_at: now + ping_interval,
   }
+}
+
+// Begins again from the first frame, on a link that may still be carrying what was sent before.
+pub fn Stream.restart(edit self, setup: Setup, now: MonotonicTime) {
+  claim identical(@pacer, old @pacer)
+
+  self = Stream { ..Stream.new(setup, now), pacer: @pacer }
+}
+
+// Takes the link for a datagram that isn't part of the stream. Returns false if it's busy.
+pub fn Stream.lend_link(edit self, datagram_bytes: Size, now: MonotonicTime) -> Bool {
+  claim @pacer.link == old @pacer.link
+  claim @pacer.sent
+    == if result {
+      old @pacer.sent + [Sent { at: now, bytes: datagram_bytes }]
+    } else {
+      old @pacer.sent
+    }
+
+  if not @pacer.is_free(now) { return false }
+  @pacer.charge(datagram_bytes, now)
+  true
 }
 
 pub fn Stream.is_finished(self) -> Bool { @ledger.shown == @ledger.show.frames.size }
@@ -99,12 +123,11 @@ fn Stream.new_message(edit self) -> ToPanel? {
   :start
 }
 
-fn Stream.ping_at(self) -> MonotonicTime { @pacer.free_at + ping_interval }
-
 fn Stream.charge(edit self, message: ToPanel, now: MonotonicTime) {
   proved require @pacer.is_free(now)
 
   @pacer.charge(wire.encode_to_panel(0, message).size, now)
+  @ping_at = @pacer.free_at + ping_interval
 }
 
 // Returns a message to send now. Call it until it returns none.
@@ -135,7 +158,7 @@ pub fn Stream.next_message(edit self, now: MonotonicTime) -> ToPanel? {
     return message
   }
 
-  if now < @ping_at() { return none }
+  if now < @ping_at { return none }
   @charge(:ping, now)
   :ping
 }
@@ -143,5 +166,5 @@ pub fn Stream.next_message(edit self, now: MonotonicTime) -> ToPanel? {
 // Once `next_message(now)` has returned none, this says when to ask again if no report comes first.
 pub fn Stream.wake_at(self, now: MonotonicTime) -> MonotonicTime {
   if not @pacer.is_free(now) { return @pacer.free_at }
-  min(@outbox.next_due_at() else @ping_at(), @ping_at())
+  min(@outbox.next_due_at() else @ping_at, @ping_at)
 }

@@ -42,6 +42,18 @@ test "tiles are repeated until they're confirmed, and only then are frames relea
   expect stream.is_finished()
 }
 
+test "a ping comes after a second with nothing to say, even if the link was lent meanwhile" {
+  var stream = Stream.new(Setup.new(lettered("a a"), 1, lan, 10), at(0))
+  expect stream.sends(0, 1) == "a"
+  stream.receive(Report { shown: 0, receipt: :load(0, 1) })
+  expect stream.sends(1, 10) == "0 1"
+  stream.receive(Report { shown: 1, receipt: :layout(1) })
+  expect stream.sends(10, 11) == "start"
+  stream.receive(Report { shown: 1 })
+  expect stream.lend_link(32, at(500)) and not stream.lend_link(0, at(495))
+  expect stream.sends(500, 1005) == "" and stream.sends(1005, 1010) == "ping"
+}
+
 test "an animation is refused if two neighboring frames don't fit together" {
   expect Setup.new(lettered("aa ab cd cc"), 3, lan, 10) fails setup.TooFewSlots {
     frame: 2,
