@@ -1,5 +1,6 @@
 // Lets panels join, and keeps a stream for each. A `Peer` is whatever says where a packet came
 // from.
+import ./ledger
 import ./link { Sent }
 import ./setup { Setup }
 import ./stream { Stream }
@@ -93,6 +94,21 @@ pub fn Hub.receive(edit self, peer: Peer, id: u64, report: Report, now: Monotoni
   // Joining again doesn't make the pacer forget what it has sent.
   claim if (old @sessions).get(peer) is some(before) {
     @sessions.get(peer) is some(after) and identical(after.stream.pacer, before.stream.pacer)
+  }
+
+  // A report touches only its sender's stream.
+  claim every other: Peer {
+    other == peer or identical(@sessions.get(other), (old @sessions).get(other))
+  }
+
+  // A report with any id but its stream's is ignored, unless it takes up an offer to its sender.
+  // That begins a stream from nothing, and uses up the sender's offers and nobody else's.
+  claim if (old @sessions).get(peer)?.id != id and not identical(self, old self) {
+    (any offer in old @offers { offer.id == id and offer.peer == peer })
+      and @offers.items() == (old @offers).items().filter(offer => offer.peer != peer)
+      and @sessions.get(peer) is some(session)
+      and session.id == id
+      and ledger.is_blank(session.stream.ledger, @setup.show)
   }
 
   if edit @sessions.get(peer) is some(session) and session.id == id {

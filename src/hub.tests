@@ -36,6 +36,26 @@ test "nothing is streamed until the id comes back from the same peer" {
   expect hub.sends(0) == [(1, 77)] and hub.take_events() == [(1, :joined)]
 }
 
+test "panels that join at the same time each get their own stream" {
+  var hub = new_hub()
+  for peer in 1..=3 { _ = hub.hello(peer, 2, u64(70 + peer), at(0)) }
+  for peer in [2, 3, 1] { hub.receive(peer, u64(70 + peer), nothing_yet, at(0)) }
+  expect hub.sends(0) == [(2, 72), (3, 73), (1, 71)]
+}
+
+test "a panel that joins again is sent its tile again, whatever the old stream had confirmed" {
+  var hub = new_hub()
+  receipt = Report { shown: 0, receipt: :load(0, 1) }
+  hub.join(1, 77)
+  _ = hub.sends(0)
+  hub.receive(1, 77, receipt, at(1))
+  hub.join(1, 78, 9000)
+  load = wire.encode_to_panel(78, :load(wire.Load { slot: 0, version: 1, pixels: "aaa" }))
+  expect hub.poll(at(9000)) == [(1, load)]
+  hub.receive(1, 77, receipt, at(9001))
+  expect hub.poll(at(18_999)) == [(1, load)]
+}
+
 test "a panel with too few slots is told how many it needs" {
   var hub = new_hub()
   expect hub.hello(1, 1, 77, at(0)) == :too_few_slots(2)

@@ -70,6 +70,11 @@ pub spec fn stands_behind(ledger: Ledger, message: ToPanel) -> Bool {
   }
 }
 
+// Nothing of the animation has been loaded or released yet.
+pub spec fn is_blank(ledger: Ledger, show: Animation) -> Bool {
+  ledger.show == show and ledger.released == 0 and every slot in ledger.slots { slot == Slot {} }
+}
+
 pub fn Ledger.new(show: Frozen<Animation>, slot_count: SlotCount) -> Ledger {
   Ledger { show, slots: List.filled(slot_count, Slot {}) }
 }

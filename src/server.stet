@@ -20,6 +20,11 @@ type Server { socket: read net.Socket, hub: Hub<net.Peer> }
 fn Server.send(self, peer: net.Peer, bytes: [u8]) { _ = Udp.reply(@socket, peer, bytes) }
 
 fn Server.handle(edit self, peer: net.Peer, bytes: [u8]) {
+  // Each id that's offered was drawn for that offer.
+  claim before Hub<net.Peer>.greet(new_id: id) {
+    last wire.random_token() returned drawn and drawn == id
+  }
+
   packet = wire.decode_to_server(bytes) else return
   now = Clock.monotonic()
   match packet.message {

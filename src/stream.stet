@@ -27,7 +27,7 @@ pub type Stream {
   claim @planner.tracks(@ledger, @ledger.slots)
 
 pub fn Stream.new(setup: Setup, now: MonotonicTime) -> Stream {
-  claim result.ledger.show == setup.show and result.pacer.link == setup.link
+  claim ledger.is_blank(result.ledger, setup.show) and result.pacer.link == setup.link
 
   books = Ledger.new(setup.show, setup.slot_count)
   Stream {
@@ -42,7 +42,7 @@ pub fn Stream.new(setup: Setup, now: MonotonicTime) -> Stream {
 
 // Begins again from the first frame, on a link that may still be carrying what was sent before.
 pub fn Stream.restart(edit self, setup: Setup, now: MonotonicTime) {
-  claim identical(@pacer, old @pacer)
+  claim ledger.is_blank(@ledger, setup.show) and identical(@pacer, old @pacer)
 
   self = Stream { ..Stream.new(setup, now), pacer: @pacer }
 }

@@ -48,7 +48,12 @@ pub type ToServer = hello(slots: u16) | report(Report)
 // The token of a hello, and of its answer, is the panel's nonce. After that it's the stream's id.
 pub data Packet<T> { token: u64, message: T }
 
-pub fn random_token() -> u64 { Random.bytes(8).be64(0) else panic("eight bytes were drawn") }
+pub fn random_token() -> u64 {
+  // All 64 bits are drawn afresh.
+  claim last Random.bytes(_) returned drawn and drawn.be64(0) == result
+
+  Random.bytes(8).be64(0) else panic("eight bytes were drawn")
+}
 
 fn header(kind: u8, token: u64) -> List<u8> {
   var bytes: List<u8> = [magic, kind]
