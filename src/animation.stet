@@ -24,8 +24,19 @@ pub data Frame { tiles: List<TileId>, cells: List<u8>, beats: Beats }
 
 // Takes the tile in each cell. Returns none if there are more different ones than any panel holds.
 pub fn Frame.of(cell_tiles: [TileId], beats: Beats) -> Frame? {
+  claim if result is some(frame) {
+    frame.beats == beats
+      and frame.cells.size == cell_tiles.size
+      and every cell, tile in cell_tiles { frame.tiles[frame.cells[cell]] == tile }
+  }
+
   var tiles = List<TileId>(), cells = List<u8>()
-  for tile in cell_tiles {
+  for done, tile in cell_tiles {
+    invariant cells.size == done
+    invariant every cell, position in cells {
+      position < tiles.size and tiles[position] == cell_tiles[cell]
+    }
+
     position = tiles.find(tile) else tiles.size
     cells.push(try u8.of(position))
     if position == tiles.size { tiles.push(tile) }
@@ -63,6 +74,8 @@ pub fn Animation.new(
   require every frame in frames {
     every tile in frame.tiles { tile < tiles.size }
   }
+
+  claim result.shape == shape and result.tiles == old tiles and result.frames == old frames
 
   var uses = List.filled(tiles.size, List<Size>())
   for number, frame in frames {

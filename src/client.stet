@@ -72,6 +72,8 @@ fn follow(socket: net.Socket, edit panel: Panel, show: fn(Panel, Change)) -> Boo
       and token == target.welcome.stream
   }
 
+  claim if succeeds and result { panel.shown == panel.welcome.frame_count }
+
   id = panel.welcome.stream
   var heard_at = Clock.monotonic(), report_due_at = Clock.monotonic()
   loop {

@@ -30,7 +30,7 @@ fn tell(token: u64, message: ToPanel) {
 fn next_nonce() -> u64 {
   for _ in 0..100 {
     bytes = write_bytes("server", [], 1s).bytes()
-    if wire.decode_to_server(bytes.last_items(32)) is some(packet) and packet.message is :hello(_) {
+    if wire.decode_to_server(bytes) is some(packet) and packet.message is :hello(_) {
       return packet.token
     }
   }
@@ -107,5 +107,39 @@ test "a panel joins again after ten seconds, unless it hears from its own stream
     expect viewer.stderr().is_empty()
     wait(500ms)
     expect viewer.stderr().contains("joining again") == (stream != 1)
+  })
+}
+
+test "the last frame stays for all its beats" {
+  with_server_socket(() => {
+    viewer = start_panel()
+    tell(next_nonce(), welcome(1))
+    show_first_frame(1, red)
+    tell(1, :layout(Layout { number: 1, beats: 50, slots: [0] }))
+    expect viewer.wait_for_exit(4500ms) is none and viewer.stdout().lines().size == 2
+    expect viewer.wait_for_exit(1s) == 0
+  })
+}
+
+// Returns the packets that have arrived and haven't been read.
+fn unread() -> List<Packet<ToServer>> {
+  var packets = List<Packet<ToServer>>()
+  while wire.decode_to_server(write_bytes("server", [], 1ms).bytes()) is some(packet) {
+    packets.push(packet)
+  }
+
+  packets
+}
+
+test "a panel greets twice a second until it's answered, and then reports five times a second" {
+  with_server_socket(() => {
+    _ = start_panel()
+    nonce = next_nonce()
+    wait(5100ms)
+    expect unread() == List.filled(10, Packet<ToServer> { token: nonce, message: :hello(1) })
+    tell(nonce, welcome(1))
+    wait(2100ms)
+    expect unread()
+      == List.filled(10, Packet<ToServer> { token: 1, message: :report(Report { shown: 0 }) })
   })
 }

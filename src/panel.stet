@@ -56,6 +56,15 @@ pub fn Panel.receive(edit self, message: ToPanel, now: MonotonicTime) -> Report?
     stored == (old @slots)[slot] or stored.version > (old @slots)[slot].version
   }
 
+  // A newer load that fits the panel is stored, and acknowledged.
+  claim if message is :load(load)
+      and load.slot < @slots.size
+      and load.version > (old @slots)[load.slot].version
+      and load.pixels.size == @welcome.shape.tile_bytes() {
+    @slots[load.slot] == Stored { version: load.version, pixels: load.pixels }
+      and result == Report { shown: @shown, receipt: :load(load.slot, load.version) }
+  }
+
   // Only `advance` changes the frame on screen.
   claim @shown == old @shown and @on_screen == old @on_screen
 
@@ -88,6 +97,20 @@ pub fn Panel.advance(edit self, now: MonotonicTime) -> Change? {
       and layout.number == change.number
   } else {
     identical(self, old self)
+  }
+
+  // A frame goes on screen as soon as it's due and has arrived. It's late by however long after it
+  // was due that it arrived, and then it gets all its beats.
+  spec next = (old @queue).first_where(queued => queued.layout.number == old @shown)
+  claim if old @next_due_at is some(due)
+      and next is some(queued)
+      and max(due, queued.arrived_at) <= now {
+    result is some(shown)
+      and shown.late_by == max(queued.arrived_at - due, 0s)
+      and @next_due_at
+        == max(due, queued.arrived_at) + 1us * (1_000_000 * queued.layout.beats / @welcome.fps)
+  } else {
+    result is none
   }
 
   due_at = try @next_due_at

@@ -74,3 +74,8 @@ test "a message that doesn't fit the panel changes nothing, and isn't acknowledg
   expect panel.receive(message, at(0)) is none
   expect panel.queue.is_empty() and panel.slots == new_panel().slots
 }
+
+test "a layout for a frame after the last is ignored" {
+  var panel = new_panel(frame_count: 3)
+  expect panel.receive(layout(3), at(0)) is none and panel.queue.is_empty()
+}

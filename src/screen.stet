@@ -45,3 +45,8 @@ test "each pixel is drawn in its place, and an odd last row has nothing below it
     "<38;2;3;0;0m▀<38;2;0;0;6m▀<0m",
   ]
 }
+
+test summary {
+  [], Change { number: 3, late_by: 0s }  => "frame 3 00000000"
+  [], Change { number: 3, late_by: 1us } => "frame 3 00000000 late 1ms"
+}

@@ -36,6 +36,7 @@ test mistake_in {
   "{header}play a"              => (7, :unknown_line)
   "{header}color xy 000000"     => (7, :bad_color)
   "{header}color x 0000"        => (7, :bad_color)
+  "{header}color x 00000000"    => (7, :bad_color)
   "{header}color . 111111"      => (7, :defined_twice)
   "{header}tile a\n.."          => (7, :defined_twice)
   "{header}tile b\n..."         => (8, :wrong_width)
@@ -58,4 +59,36 @@ test "a frame may have 256 different tiles, and no more" {
 
   expected: (Int, Problem)? = if count == 256 { none } else { (519, :too_many_tiles) }
   expect mistake_in("{text}frame\n{row}") == expected
+}
+
+type Pixel = u8 where it <= 2
+type Tiles = [[[Pixel; 2]; 2]; 4]
+type Cell = u8 where it <= 3
+data Drawn { rows: [[Cell; 3]; 2], beats: Beats }
+type Frames = List<Drawn> where it.size > 0
+
+test "each cell is read as it was drawn" (tiles: Tiles, frames: Frames) {
+  var text = "tile-size 2 2\ngrid 3 2\ncolor 0 000102\ncolor 1 030405\ncolor 2 060708\n"
+  for name, rows in tiles {
+    text.add("tile t{name}\n")
+    for row in rows { text.add("{row[0]}{row[1]}\n") }
+  }
+
+  for drawn in frames {
+    text.add("frame {drawn.beats}\n")
+    for row in drawn.rows { text.add("t{row[0]} t{row[1]} t{row[2]}\n") }
+  }
+
+  show = parse(text)
+  expect show.frames.map(frame => frame.beats) == frames.map(drawn => drawn.beats)
+  for number, frame in show.frames {
+    for cell in 0..6 {
+      var pixels = List<u8>()
+      for row in tiles[frames[number].rows[cell / 3][cell % 3]] {
+        for color in row { pixels.extend([3 * color, 3 * color + 1, 3 * color + 2]) }
+      }
+
+      expect show.tiles[frame.tiles[frame.cells[cell]]] == pixels
+    }
+  }
 }

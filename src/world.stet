@@ -19,6 +19,7 @@ pub type World {
   claim frames_agree(@stream.ledger, @panel)
   claim every message in @messages { ledger.stands_behind(@stream.ledger, message) }
   claim every report in @reports { is_truthful(report, @panel) }
+  claim every method { @stream.ledger.show == old @stream.ledger.show }
 
 // A panel's slot is never ahead of the ledger's. Once it has caught up, which it has if the ledger
 // says that it's confirmed, it holds the ledger's tile.
@@ -51,6 +52,7 @@ spec fn is_truthful(report: Report, panel: Panel) -> Bool {
 
 pub fn World.new(setup: Setup, panel_slots: SlotCount, now: MonotonicTime) -> World {
   proved require panel_slots >= setup.slot_count
+  claim result.stream.ledger.show == setup.show
 
   World { stream: Stream.new(setup, now), panel: Panel.new(setup.welcome(0), panel_slots) }
 }
