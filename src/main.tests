@@ -1,6 +1,8 @@
 // These tests run the real main on a simulated disk, network and clock.
 import tasks
 import server/scenarios { CommandResult, HostProcess, run_command, start_command, wait }
+import ./rehearsal
+import ./relay
 
 with scenarios
 
@@ -169,5 +171,36 @@ test "the sample is late only within the passage that's forecast, and by no more
     (numbers, total) = late_frames(output)
     expect output.lines().size == 33 and numbers.all(number => 17 <= number <= 32)
     expect 0 < total <= 590
+  })
+}
+
+// The real timers count whole milliseconds. In the last two cases that's enough to put a report
+// behind another, which takes 56 ms at their speed.
+test "over a slow link, the frames that are late are just those that were forecast" {
+  (slots, fps, speed, round_trip, slack) = each(
+    (12, 17, 19_200, 10ms, 0ms),
+    (12, 20, 19_200, 10ms, 1ms),
+    (8, 20, 19_200, 10ms, 1ms),
+    (6, 50, 9600, 100ms, 1ms),
+    (8, 100, 100_000, 40ms, 1ms),
+    (6, 1000, 9600, 0ms, 56ms),
+    (7, 2, 9600, 1s, 56ms),
+  )
+  show = Frozen.of(source.parse(illusions.utf8_lossy()))
+  rehearsed = rehearsal.play(Setup.new(show, slots, Link { speed, round_trip }, fps)).frames
+  with_files(() => {
+    options = "--slots {slots} --fps {fps} --link {speed} --round-trip {round_trip}"
+    _ = start_command("serve illusions --listen 127.0.0.1:8090 {options}")
+    viewer = tasks.cancel_when(
+      () => run_command("panel --server 127.0.0.1:{relay.port_for_panel} --slots {slots}"),
+      () => relay.run(speed, round_trip),
+    )
+
+    expect viewer.stdout.lines().size == 33
+    for number, line in viewer.stdout.lines() {
+      (_, delay_ms) = late_frames(line)
+      expected = rehearsed[number].late_by.round_up(1ms)
+      expect (delay_ms > 0) == (expected > 0s) and (1ms * delay_ms - expected).abs() <= slack
+    }
   })
 }
