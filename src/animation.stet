@@ -52,6 +52,9 @@ pub type Animation {
   uses: List<List<Size>>,  // for each tile, the numbers of the frames that use it, in order
 }
   claim @uses.size == @tiles.size
+  claim every frame in @frames {
+    every tile in frame.tiles { tile < @tiles.size }
+  }
   claim every tile, numbers in @uses { lists_uses(numbers, tile, @frames, @frames.size) }
 
 // `numbers` has just those of the first `count` frames that use the tile.
@@ -109,8 +112,25 @@ pub fn Animation.next_use(self, tile: TileId, start: Size) -> Size {
   numbers.get(numbers.partition_point(number => number < start)) else @frames.size
 }
 
+// The tiles of a frame, and any others of the frame before it.
+pub spec fn tiles_around(frames: [Frame], number: Int) -> [TileId] {
+  if not (0 <= number < frames.size) { return [] }
+  tiles = frames[number].tiles
+  if number == 0 {
+    tiles
+  } else {
+    tiles + frames[number - 1].tiles.filter(tile => not tiles.has(tile))
+  }
+}
+
+pub spec fn fits(frames: [Frame], slot_count: Int) -> Bool {
+  every number in 0..frames.size { tiles_around(frames, number).size <= slot_count }
+}
+
 // A frame stays on screen while the next one's tiles are loaded, so the two have to fit together.
 pub fn Animation.slots_needed_for(self, number: Size) -> Int {
+  claim result == tiles_around(@frames, number).size
+
   tiles = @frames[number].tiles
   if number == 0 { return tiles.size }
   tiles.size + @frames[number - 1].tiles.count(tile => not tiles.has(tile))

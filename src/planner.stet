@@ -155,3 +155,22 @@ pub proof fn stays_on_track(planner: Planner, before: Ledger, planned: [Slot], a
 
   claim planner.tracks(after, after.slots)
 }
+
+// Once the panel has shown all that it was sent, a planner with nothing to load has every tile of
+// the next frame in a slot. Otherwise the two frames would have more tiles than there are slots.
+pub proof fn never_stalls(planner: Planner, books: Ledger, tile: TileId) {
+  require planner.tracks(books, books.slots) and is_stocked(books)
+  require animation.fits(books.show.frames, books.slots.size)
+  require books.shown < books.show.frames.size and books.show.frames[books.shown].tiles.has(tile)
+
+  claim holds(books.slots, tile)
+
+  if not holds(books.slots, tile) {
+    around = animation.tiles_around(books.show.frames, books.shown)
+    prove needed_at(books, tile) <= books.shown
+    prove every slot in books.slots { needed_at(books, slot.tile) <= books.shown }
+    prove every slot in books.slots { slot.tile is some(held) and around.has(held) }
+    crowd = books.slots + [Slot { tile }]
+    pigeonhole(crowd, slot => slot.tile else tile, around)
+  }
+}

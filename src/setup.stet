@@ -10,6 +10,7 @@ pub type Setup {
   pub readonly link: Link,
   pub fps: Fps,
 }
+  claim animation.fits(@show.frames, @slot_count)
 
 pub data TooFewSlots { frame: Size, needed: Int }
 
@@ -22,6 +23,8 @@ TooFewSlots is Shown {
 // A stream with too few slots would wait forever, so it's refused here, naming the worst frame.
 pub fn Setup.new(show: Frozen<Animation>, slot_count: SlotCount, link: Link, fps: Fps) -> Setup
     fails TooFewSlots {
+  claim succeeds == animation.fits(show.frames, slot_count)
+
   needs = List.filled_by(show.frames.size, number => show.slots_needed_for(number))
   if needs.find_max_by(needed => needed) is some(frame) and needs[frame] > slot_count {
     fail TooFewSlots { frame, needed: needs[frame] }

@@ -1,4 +1,5 @@
 // The server's side of one panel's stream: what to send next, and when.
+import ./animation
 import ./ledger { Ledger }
 import ./link { Link, Pacer, Sent }
 import ./outbox { Outbox }
@@ -25,6 +26,7 @@ pub type Stream {
 }
   claim every entry in @outbox.entries { ledger.stands_behind(@ledger, entry.message) }
   claim @planner.tracks(@ledger, @ledger.slots)
+  claim animation.fits(@ledger.show.frames, @ledger.slots.size)
 
 pub fn Stream.new(setup: Setup, now: MonotonicTime) -> Stream {
   claim ledger.is_blank(result.ledger, setup.show) and result.pacer.link == setup.link
@@ -167,4 +169,24 @@ pub fn Stream.next_message(edit self, now: MonotonicTime) -> ToPanel? {
 pub fn Stream.wake_at(self, now: MonotonicTime) -> MonotonicTime {
   if not @pacer.is_free(now) { return @pacer.free_at }
   min(@outbox.next_due_at() else @ping_at, @ping_at)
+}
+
+// A stream never waits forever for room. If it has nothing new to send to a panel that has shown
+// every released frame, all it lacks is the receipt for a tile of the next one.
+pub proof fn waits_only_for_a_receipt(stream: Stream) {
+  spec books = stream.ledger
+
+  require is_caught_up(books) and books.shown == books.released < books.show.frames.size
+
+  claim any slot in books.slots {
+    not slot.is_confirmed
+      and slot.tile is some(tile)
+      and books.show.frames[books.released].tiles.has(tile)
+  }
+
+  prove every tile in books.show.frames[books.released].tiles {
+    planner.holds(books.slots, tile)
+  } by {
+    planner.never_stalls(stream.planner, books, tile)
+  }
 }
