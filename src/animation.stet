@@ -31,8 +31,7 @@ pub fn Frame.of(cell_tiles: [TileId], beats: Beats) -> Frame? {
   }
 
   var tiles = List<TileId>(), cells = List<u8>()
-  for done, tile in cell_tiles {
-    invariant cells.size == done
+  for tile in cell_tiles {
     invariant every cell, position in cells {
       position < tiles.size and tiles[position] == cell_tiles[cell]
     }

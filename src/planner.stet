@@ -120,6 +120,7 @@ pub fn Planner.choose(edit self, ledger: Ledger) -> Choice? {
   slot = try next_uses.find_max_by(frame => frame)
   if next_uses[slot] <= wanted.frame or ledger.is_needed(slot) { return none }
 
+  // The heap loses the wanted tile, and gains the replaced one if that's used again.
   spec before = @missing.items()
   @missing.pop(is_sooner)
   spec rest = @missing.items()
@@ -167,9 +168,7 @@ pub proof fn never_stalls(planner: Planner, books: Ledger, tile: TileId) {
 
   if not holds(books.slots, tile) {
     around = animation.tiles_around(books.show.frames, books.shown)
-    prove needed_at(books, tile) <= books.shown
     prove every slot in books.slots { needed_at(books, slot.tile) <= books.shown }
-    prove every slot in books.slots { slot.tile is some(held) and around.has(held) }
     crowd = books.slots + [Slot { tile }]
     pigeonhole(crowd, slot => slot.tile else tile, around)
   }
