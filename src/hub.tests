@@ -127,6 +127,14 @@ test "a joined panel's hellos get one answer, ahead of its stream, once the link
   expect hub.sends(2) == [(1, 77)]
 }
 
+test "a joined panel whose link is idle is answered at once" {
+  var hub = new_hub()
+  hub.join(1, 77)
+  expect hub.sends(0) == [(1, 77)] and hub.sends(1).is_empty()
+  _ = hub.hello(1, 2, 78, at(2))
+  expect hub.sends(2) == [(1, nonce)]
+}
+
 type Call = hello | join | wait(u8)
 
 test "however a panel greets and joins again, it's sent no more than its link carries" (

@@ -183,6 +183,7 @@ test "over a slow link, the frames that are late are just those that were foreca
     (8, 20, 19_200, 10ms, 1ms),
     (6, 50, 9600, 100ms, 1ms),
     (8, 100, 100_000, 40ms, 1ms),
+    (7, 2, 9600, 990ms, 1ms),
     (6, 1000, 9600, 0ms, 56ms),
     (7, 2, 9600, 1s, 56ms),
   )

@@ -64,6 +64,10 @@ pub fn Rehearsal.next_frame(edit self) -> Change? {
     @panel.shown == old @panel.shown and @panel.shown == @panel.welcome.frame_count
   }
 
+  claim if result is some(change) {
+    last Panel.advance(_, _) returned some(seen) and seen == change
+  }
+
   claim @panel.welcome == old @panel.welcome
 
   while @panel.ends_at() is none {

@@ -42,6 +42,11 @@ test "a panel's packets have the documented bytes" {
   }
 }
 
+test "the wait for an answer allows for the longest report" {
+  longest = Report { shown: 5, receipt: :load(7, 2) }
+  expect encode_to_server(token, :report(longest)).size == max_report_bytes
+}
+
 test "a hello without its padding isn't read" {
   expect decode_to_server(datagram("H", "0030")) is none
 }
