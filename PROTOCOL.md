@@ -20,6 +20,7 @@ ignored, and so is a packet with the wrong token.
 The panel draws a random nonce, and sends a hello twice a second until it's answered. It takes the
 first welcome and ignores any others, sets every slot's version to 0, goes dark, and sends a report.
 The server sends nothing more until a report has brought the stream id back from the same address.
+If that address already has a stream, the answer to a hello waits for the packet that's on the link.
 
 A stream id is random and is accepted once, so a packet from an earlier stream means nothing.
 

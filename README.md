@@ -18,7 +18,9 @@ slots, the frames a second, and the link's speed in bits a second:
 It exits with 0 if every frame is on time, 1 if not, and 2 for a mistake in the file or the options.
 Frames are numbered from 0. The forecast is for a link that loses nothing and is equally fast both
 ways, with a round trip of 10 ms unless you pass `--round-trip`. Retries take extra time, so for a
-link that loses packets, leave some speed to spare.
+link that loses packets, leave some speed to spare. It also takes timers to be exact. Real ones count
+milliseconds, so a frame can be later than forecast by about that much, or by a packet's time if two
+packets change places.
 
 Serve it, and in another terminal, watch it on a stand-in for a panel:
 
@@ -54,20 +56,60 @@ cells (at most 1,200). Colors, tiles and frames follow, and each name is defined
 Blank lines and comments go between blocks, and not among a block's rows.
 
 ## What's proved, and what's tested
-These are proved:
+The numbers are those of the rules in NOTES.md. A proof covers the calls that return, so none of them
+says that the program can't panic or hang.
+
+**The picture (1 to 4).** These are proved:
 - A frame is released only when each of its tiles is confirmed in the slot that its layout names, and
   no such slot is overwritten until the panel has reported a later frame (src/ledger.stet).
-- During a stream, a panel's slot only ever changes to a newer version, and the panel shows frames in
-  order and skips none (src/panel.stet).
+- During a stream, a panel's slot only ever changes to a newer version. The panel shows frames in
+  order and skips none, each as soon as it's due and has arrived (src/panel.stet).
 - However one stream's messages are lost, delayed, repeated or reordered, each cell of the frame on
   screen shows the tile that the animation has there (src/world.stet).
-- No slot's tile is needed later than the one that's replaced (src/planner.stet).
+- With an animation that's accepted, a stream never waits for room once the panel has caught up. All
+  that it can lack is a receipt (src/setup.stet, src/stream.stet).
 - Every packet reads back as it was written (src/wire.stet).
 
-These are only tested:
-- That a stream gets to its end, even on a bad network, and that frames keep to their beats.
-- That the tile loaded is the one needed soonest, and that quiet frames are used for it.
-- The forecast, which rehearses the real server and panel logic over a model of the link.
-- That a stream keeps within its link's speed.
-- Joining, and keeping out the packets of other panels and earlier streams, which relies on random ids.
-- Reading the file, the sockets and the drawing.
+That a stream gets to its end, even on a bad network, is only tested. So are reading the file, the
+timers, the sockets and the drawing.
+
+**Other streams' packets (3).** These are proved:
+- The `panel` command takes a welcome only with the nonce that it has just drawn, and then only
+  messages with that stream's id (src/client.stet).
+- The server draws a new id for each welcome. A report counts only for its sender's stream, and with
+  that stream's id. Or else it takes up an id that was offered to its sender, which begins a stream
+  from nothing and withdraws the sender's offers (src/server.stet, src/hub.stet).
+
+This relies on two random 64-bit numbers being different. That the two sides together keep streams
+apart is only tested.
+
+**Foresight (5).** These are proved, against the animation's own frames (src/planner.stet,
+src/stream.stet):
+- No missing tile is needed sooner than the one that's loaded, and no slot's tile is needed later than
+  the one that's replaced. The new tile is needed sooner than the old.
+- When a stream is asked for a message and its link is free, it has none only if no frame can be
+  released and no such trade is left.
+
+That the server asks at the right times is only tested.
+
+**The forecast (6).** It rehearses the real server and panel logic over a model of the link. These are
+proved (src/forecast.stet, src/main.stet):
+- Each frame that's late in the rehearsal, by however little, is in a passage. A passage begins and
+  ends with a late frame, and has the right count and total delay. Passages are more than a second
+  apart, and have no such gap inside.
+- `check` prints a line for each passage. It says that every frame is on time, and exits with 0, just
+  when none is late in the rehearsal.
+
+That the rehearsal is true to life is only tested, against the real commands on a simulated slow link.
+So are the frames' due times, the wording of a passage's line, the suggested speed, and that `serve`
+prints the forecast.
+
+**The link's speed (7).** It's proved that whenever a stream gives out a datagram, the link has had time
+for any run of those just before it, but for 5 ms of catching up (src/link.stet). That counts repeats,
+pings and the answers to a joined panel's hellos, and carries on if it joins again mid-stream
+(src/stream.stet, src/hub.stet). That the server then sends just those datagrams is only tested.
+Answers to an address that has no stream aren't paced (see NOTES.md).
+
+**Checked as it runs.** Indexes and sums that the compiler can't prove safe are checked each time, as
+is that a frame names only its animation's tiles. A failed check stops the program, so a slot's version
+can't wrap around, for example.
