@@ -111,6 +111,14 @@ pub fn Hub.receive(edit self, peer: Peer, id: u64, report: Report, now: Monotoni
       and ledger.is_blank(session.stream.ledger, @setup.show)
   }
 
+  // An offer that's less than ten seconds old is honored, if there's room.
+  claim if (old @sessions).size < 1024
+      and (any offer in old @offers {
+        offer.id == id and offer.peer == peer and now - offer.made_at < 10s
+      }) {
+    @sessions.get(peer)?.id == id
+  }
+
   if edit @sessions.get(peer) is some(session) and session.id == id {
     session.stream.receive(report)
     session.heard_at = now

@@ -100,6 +100,12 @@ pub data Outcome { warm_up: Duration, length: Duration, load_count: Int, frames:
 pub fn play(setup: Setup) -> Outcome {
   // Every frame is there, with the delay that the panel found.
   claim result.frames.size == setup.show.frames.size
+  claim every number, frame in result.frames {
+    any Rehearsal.next_frame(_) returned some(change) {
+      change.number == number and change.late_by == frame.late_by
+    }
+  }
+
   claim every Rehearsal.next_frame(_) returned answer {
     if answer is some(change) {
       change.number < result.frames.size and result.frames[change.number].late_by == change.late_by

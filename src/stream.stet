@@ -51,7 +51,7 @@ pub fn Stream.restart(edit self, setup: Setup, now: MonotonicTime) {
 
 // Takes the link for a datagram that isn't part of the stream. Returns false if it's busy.
 pub fn Stream.lend_link(edit self, datagram_bytes: Size, now: MonotonicTime) -> Bool {
-  claim @pacer.link == old @pacer.link
+  claim result == (old @pacer.free_at <= now) and @pacer.link == old @pacer.link
   claim @pacer.sent
     == if result {
       old @pacer.sent + [Sent { at: now, bytes: datagram_bytes }]
