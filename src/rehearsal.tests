@@ -1,5 +1,5 @@
 import random
-import ./samples { lettered }
+import ./samples { lettered, scrolling }
 
 fn delays(setup: Setup) -> List<Duration> { play(setup).frames.map(frame => frame.late_by) }
 
@@ -33,4 +33,38 @@ test "any setup plays to its end" (seed: u32, link: Link, fps: wire.Fps) {
   words = List.filled_by(20, _ => "{Char('a' + u8(rng.below(9)))}{Char('a' + u8(rng.below(9)))}")
   show = lettered(words.join(" "), tile_side: rng.between(1, 20))
   expect delays(Setup.new(show, show.slots_needed(), link, fps)).size == 20
+}
+
+type Way = to_panel | to_server
+
+// Returns each frame's delay, if the link stops for a while as one frame appears, and then delivers
+// all that it was given.
+fn delays_with_hold_up(setup: Setup, frame: Size, way: Way, length: Duration) -> List<Duration> {
+  var rehearsal = Rehearsal.new(setup), found = List<Duration>()
+  while rehearsal.next_frame() is some(change) {
+    found.push(change.late_by)
+    if change.number != frame { continue }
+    match way {
+      :to_panel => rehearsal.down.free_at = max(rehearsal.down.free_at, rehearsal.now) + length
+      :to_server => rehearsal.up.free_at = max(rehearsal.up.free_at, rehearsal.now) + length
+    }
+  }
+
+  found
+}
+
+fn total(times: [Duration]) -> Duration { 1us * times.sum(time => time.micros()) }
+
+test "an animation that keeps time is back in time soon after a hold-up of half a second" {
+  setup = Setup.new(scrolling(900, 16, 2, 8), 48, Link { speed: 250_000, round_trip: 10ms }, 30)
+  expect total(delays(setup)) == 0s
+  found = delays_with_hold_up(setup, 60, :to_panel, 500ms)
+  expect total(found[120..]) == 0s
+  expect total(found) <= 500ms
+}
+
+// A frame's eight receipts and two reports take 553 ms, which is longer than its tiles and layout.
+test "tiles that are smaller than their receipts go as fast as the receipts can" {
+  setup = Setup.new(scrolling(1000, 8, 8, 1), 64, Link { speed: 9600, round_trip: 10ms }, 30)
+  expect total(delays(setup)) <= 554ms * 1000
 }

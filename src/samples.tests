@@ -21,3 +21,21 @@ pub fn lettered(words: Str, tile_side: animation.Side = 1) -> Frozen<Animation> 
   tiles = List.filled_by(26, tile => List.filled(shape.tile_bytes(), 'a' + u8(tile)))
   Frozen.of(Animation.new(shape, tiles, frames))
 }
+
+// A row of cells that scrolls by `step` in each frame. No tile comes back once it has left, so each
+// is loaded exactly once.
+pub fn scrolling(
+  frame_count: Size,
+  columns: animation.Side,
+  step: Size,
+  tile_side: animation.Side,
+) -> Frozen<Animation> {
+  frames = List.filled_by(frame_count, number => {
+    Frame.of(List.filled_by(columns, cell => Size(number * step + cell)), 1)
+      else panic("the row is too long")
+  })
+
+  shape = Shape { tile_width: tile_side, tile_height: tile_side, columns, rows: 1 }
+  pixels = List.filled(shape.tile_bytes(), u8(0))
+  Frozen.of(Animation.new(shape, List.filled((frame_count - 1) * step + columns, pixels), frames))
+}
