@@ -1,4 +1,5 @@
 import random
+import ./forecast
 import ./samples { lettered, scrolling }
 
 fn delays(setup: Setup) -> List<Duration> { play(setup).frames.map(frame => frame.late_by) }
@@ -67,4 +68,47 @@ test "an animation that keeps time is back in time soon after a hold-up of half 
 test "tiles that are smaller than their receipts go as fast as the receipts can" {
   setup = Setup.new(scrolling(1000, 8, 8, 1), 64, Link { speed: 9600, round_trip: 10ms }, 30)
   expect total(delays(setup)) <= 554ms * 1000
+}
+
+// This is too fast for its link. Small tiles and slow links are likeliest, since they queue most.
+fn drawn_setup(seed: u32) -> Setup {
+  var rng = random.new(seed)
+  columns = rng.between(1, rng.between(1, 24))
+  show = scrolling(200, columns, rng.between(1, columns), rng.between(1, rng.between(1, 20)))
+  line = Link { speed: 9600 << rng.below(7), round_trip: 1ms * rng.below(1 << rng.below(10)) }
+  Setup.new(show, show.slots_needed() + rng.below(64), line, 1000)
+}
+
+// How long a frame of a scrolling animation takes if nothing overlaps: its tiles and their
+// receipts, its layout and that receipt, and the report that it's shown. Each of the two exchanges
+// has a round trip, and may wait for a routine report. The sizes are from PROTOCOL.md.
+fn time_for_frame(setup: Setup) -> Duration {
+  shape = setup.show.shape
+  loads = setup.show.slots_needed() - shape.columns
+  packets = 2 * loads + 5
+  bytes = loads * (15 + shape.tile_bytes() + 19) + (16 + shape.columns + 18) + 3 * 14
+  1s * (8 * (bytes + 48 * packets)) / setup.link.speed + setup.link.round_trip * 2
+}
+
+test "a passage that outruns the link takes no longer than its packets would, one by one" (
+  seed: u32,
+) {
+  setup = drawn_setup(seed)
+  expect total(delays(setup)) <= time_for_frame(setup) * setup.show.frames.size
+}
+
+type HeldFrames = u8 where 1 <= it <= 20
+
+// It may cost twice its length, since the server can't tell a hold-up from a loss while it lasts.
+test "with a third of its speed to spare, an animation gets over any hold-up" (
+  seed: u32,
+  way: Way,
+  held_frames: HeldFrames,
+) {
+  var setup = drawn_setup(seed)
+  setup.fps = wire.Fps.of((forecast.slower_speed(setup) else 0) * 2 / 3) else return
+  length = 1s * Int(held_frames) / setup.fps
+  found = delays_with_hold_up(setup, 10, way, length)
+  expect total(found[100..]) == 0s
+  expect total(found) <= length * 2 + time_for_frame(setup)
 }
