@@ -35,6 +35,8 @@
   may catch up by 5 ms at most.
 - A panel that has a stream gets the answer to a hello when its link is next free, and one answer
   serves for all the hellos that came meanwhile.
+- A message whose wait is over is repeated only if a later one has been answered, or if it's the last
+  that was sent. So answers that are merely slow don't fill the link with repeats.
 - The wait before a repeat doubles with each try, up to a second, or the first wait if that's longer.
 - The server plays to 1,024 panels at most. Another gets no answer until there's room.
 - A panel that joins again starts from the first frame. The server saves nothing, and reads the

@@ -36,7 +36,8 @@ Show each later frame when the one before has lasted for its beats, or as soon a
 that. Never skip one. Report each time that a frame goes on screen, and at least every 200 ms.
 "Frames shown" includes the one on screen, and tells the server that the earlier ones' slots are free.
 
-The server repeats each load, layout and start until a report shows that it arrived.
+The server repeats each load, layout and start until a report shows that it arrived. While nothing
+is being answered, it repeats only the last that it sent.
 
 ## Ending
 The stream is over when the last frame has been reported. Before that, either side gives up after 10

@@ -23,19 +23,53 @@ test stops_repeats {
   :start, Report { shown: 1 }                      => true
 }
 
-test "messages fall due in order" {
+// Sends what's due, and returns its message.
+fn Outbox.repeat(edit self, ms: Int) -> ToPanel? {
+  entry = try @take_due(at(ms))
+  @put_back(entry, at(ms))
+  entry.message
+}
+
+const later = ToPanel.load(Load { slot: 3, version: 1, pixels: [] })
+const later_receipt = Report { shown: 0, receipt: :load(3, 1) }
+
+test "messages fall due in order, once a later one has been answered" {
   var outbox = Outbox.new()
   outbox.add(load, 80ms, at(0))
   outbox.add(layout, 40ms, at(10))
-  expect outbox.next_due_at() == at(50) and outbox.take_due(at(49)) is none
-  expect outbox.take_due(at(100)) == (layout, 80ms)
-  expect outbox.take_due(at(100)) == (load, 160ms)
-  expect outbox.take_due(at(100)) is none
+  outbox.add(later, 40ms, at(20))
+  outbox.acknowledge(later_receipt)
+  expect outbox.next_due_at() == at(50) and outbox.repeat(49) is none
+  expect outbox.repeat(100) == layout and outbox.repeat(100) == load
+  expect outbox.repeat(100) is none
+  expect outbox.entries.map(entry => entry.wait) == [80ms, 160ms]
+}
+
+test "until then only the last one is repeated" {
+  var outbox = Outbox.new()
+  outbox.add(load, 40ms, at(0))
+  outbox.add(later, 40ms, at(10))
+  expect outbox.next_due_at() == at(50)
+  expect outbox.repeat(50) == later and outbox.repeat(129) is none and outbox.repeat(130) == later
+  outbox.acknowledge(later_receipt)
+  expect outbox.repeat(140) == load
+}
+
+test "the answer to a repeat may be for the first try, so it says nothing of what was sent since" {
+  var outbox = Outbox.new()
+  outbox.add(layout, 40ms, at(0))
+  outbox.add(later, 40ms, at(10))
+  outbox.acknowledge(later_receipt)
+  outbox.add(load, 40ms, at(20))
+  expect outbox.repeat(40) == layout
+  outbox.add(:start, 1s, at(50))
+  outbox.acknowledge(Report { shown: 0, receipt: :layout(3) })
+  expect outbox.next_due_at() == at(1050)
 }
 
 test "the wait stops growing at a second, and never shrinks" {
   (wait, next_wait) = each((640ms, 1s), (2s, 2s))
   var outbox = Outbox.new()
   outbox.add(load, wait, at(0))
-  expect outbox.take_due(at(5000)) == (load, next_wait)
+  expect outbox.repeat(5000) == load and outbox.next_due_at() == at(5000) + next_wait
 }

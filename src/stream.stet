@@ -153,10 +153,15 @@ pub fn Stream.next_message(edit self, now: MonotonicTime) -> ToPanel? {
 
   if not @pacer.is_free(now) { return none }
 
-  if (@outbox.take_due(now) else @new_message().map(fresh => (fresh, @first_wait)))
-      is some((message, wait)) {
+  if @outbox.take_due(now) is some(entry) {
+    @charge(entry.message, now)
+    @outbox.put_back(entry, @pacer.free_at)
+    return entry.message
+  }
+
+  if @new_message() is some(message) {
     @charge(message, now)
-    @outbox.add(message, wait, @pacer.free_at)
+    @outbox.add(message, @first_wait, @pacer.free_at)
     return message
   }
 

@@ -42,6 +42,13 @@ test "tiles are repeated until they're confirmed, and only then are frames relea
   expect stream.is_finished()
 }
 
+test "after an outage, the first answer brings all that was lost again" {
+  var stream = Stream.new(Setup.new(lettered("ab cd"), 4, lan, 10), at(0))
+  expect stream.sends(0, 200) == "a b c d d d"
+  stream.receive(Report { shown: 0, receipt: :load(3, 1) })
+  expect stream.sends(200, 210) == "a b c"
+}
+
 test "a ping comes after a second with nothing to say, even if the link was lent meanwhile" {
   var stream = Stream.new(Setup.new(lettered("a a"), 1, lan, 10), at(0))
   expect stream.sends(0, 1) == "a"
@@ -121,7 +128,9 @@ test "no stretch of time carries more than the link allows, repeats included" {
   slow = Link { speed: 9600, round_trip: 0s }
   var stream = Stream.new(Setup.new(lettered("abcd efgh", tile_side: 4), 8, slow, 10), at(0))
   var sent = List<(Int, Int)>()
-  for ms in 0..20_000 {
+  for ms in 0..60_000 {
+    // This shows that the other seven tiles were lost, so they're all due at once.
+    if ms == 10_000 { stream.receive(Report { shown: 0, receipt: :load(7, 1) }) }
     while stream.next_message(at(ms)) is some(message) {
       sent.push((ms, 8 * (wire.encode_to_panel(0, message).size + 48)))
     }
