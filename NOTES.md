@@ -12,6 +12,15 @@
 - **Does rule 7 cover an address that hasn't joined?** Its answers aren't paced, since that would
   take a record for each address, and they can be forged. It gets at most one answer for each hello,
   no longer than the hello, so the two hellos a second that a panel sends fit the slowest link.
+- **Is a panel its address and port, or just its address?** We assume both, so that panels can share
+  an address. One that restarts on a new port, as the `panel` command does, then has two streams on its
+  link for up to 10 seconds, which can break rule 7. The old one sends the loads that it had planned,
+  and then a packet about once a second.
+- **Should a load wait for a quieter moment?** We load whenever the link is free. A tile that takes
+  longer to send than the 8 queued frames last then holds up their successors, even if a long still
+  frame comes before it's needed. The forecast reports that. Waiting would avoid it, but changes rule 5.
+- **Is the network trusted?** We assume so. One host can take all 1,024 places, or keep a panel from
+  joining by sending 4,096 hellos between that panel's hello and its first report.
 
 ## Rules that must always hold
 1. A frame is released only after all its tiles are confirmed in the right slots.
@@ -31,8 +40,8 @@
 - Tiles that look the same share a slot, whatever they're called.
 - A panel with more slots than `--slots` is sent only that many tiles at a time, so that the forecast
   holds for it. One with fewer is turned away.
-- The link's speed counts 48 bytes of UDP and IP headers for each packet. After a late timer, a stream
-  may catch up by 5 ms at most.
+- The link's speed counts 48 bytes of UDP and IP headers for each packet. After a late timer or a pause,
+  a stream may send 5 ms' worth at once.
 - A panel that has a stream gets the answer to a hello when its link is next free, and one answer
   serves for all the hellos that came meanwhile.
 - A message whose wait is over is repeated only if a later one has been answered, or if it's the last

@@ -19,8 +19,9 @@ It exits with 0 if every frame is on time, 1 if not, and 2 for a mistake in the 
 Frames are numbered from 0. The forecast is for a link that loses nothing and is equally fast both
 ways, with a round trip of 10 ms unless you pass `--round-trip`. Retries take extra time, so for a
 link that loses packets, leave some speed to spare. It also takes timers to be exact. Real ones count
-milliseconds, so a frame can be later than forecast by about that much, or by a packet's time if two
-packets change places.
+milliseconds, so a frame can be a few milliseconds later than forecast, and a packet's time more if two
+packets change places. The suggested speed leaves nothing spare for that. Nor does the forecast count
+the server's own work, which one core does for all the panels, so try a wall of hundreds beforehand.
 
 Serve it, and in another terminal, watch it on a stand-in for a panel:
 
@@ -70,8 +71,8 @@ says that the program can't panic or hang.
   that it can lack is a receipt (src/setup.stet, src/stream.stet).
 - Every packet reads back as it was written (src/wire.stet).
 
-That a stream gets to its end, even on a bad network, is only tested. So are reading the file, the
-timers, the sockets and the drawing.
+That a stream gets to its end, even on a bad network, is only tested. So is getting back in time after
+the link has held packets up, and so are reading the file, the timers, the sockets and the drawing.
 
 **Other streams' packets (3).** These are proved:
 - The `panel` command takes a welcome only with the nonce that it has just drawn, and then only
@@ -90,7 +91,8 @@ src/stream.stet):
 - When a stream is asked for a message and its link is free, it has none only if no frame can be
   released and no such trade is left.
 
-That the server asks at the right times is only tested.
+Repeats go ahead of new messages. That they don't crowd those out, and that the server asks at the right
+times, are only tested.
 
 **The forecast (6).** It rehearses the real server and panel logic over a model of the link. These are
 proved (src/forecast.stet, src/main.stet):
@@ -106,9 +108,10 @@ prints the forecast.
 
 **The link's speed (7).** It's proved that whenever a stream gives out a datagram, the link has had time
 for any run of those just before it, but for 5 ms of catching up (src/link.stet). That counts repeats,
-pings and the answers to a joined panel's hellos, and carries on if it joins again mid-stream
-(src/stream.stet, src/hub.stet). That the server then sends just those datagrams is only tested.
-Answers to an address that has no stream aren't paced (see NOTES.md).
+pings and the answers to a joined panel's hellos, and carries on if it joins again mid-stream from the
+same address and port (src/stream.stet, src/hub.stet). That the server then sends just those datagrams
+is only tested. A panel that comes back on another port has two streams for a while, and answers to an
+address that has no stream aren't paced (see NOTES.md).
 
 **Checked as it runs.** Indexes and sums that the compiler can't prove safe are checked each time, as
 is that a frame names only its animation's tiles. A failed check stops the program, so a slot's version
