@@ -1,26 +1,26 @@
 # Notes
 
 ## Open questions
-- **How long does a released frame need its slots?** The spec doesn't say whether a controller has a
-  frame buffer. We assume that it has none and lights its pixels straight from the slots, so a frame
-  needs them until the next one has replaced it on screen. Two neighboring frames therefore have to
-  fit in the slots together, and an animation in which they don't is refused.
-- **What should happen in a passage that outruns the link?** We wait, and skip nothing. The frame on
-  screen stays there, and the rest of the animation plays that much later.
-- **Do the panels have to play in step?** We assume not. Each plays from the first frame when it
-  joins, once through, and has a link of its own.
-- **Does rule 7 cover an address that hasn't joined?** Its answers aren't paced, since that would
+None. The owner has decided these:
+- **A released frame needs its slots until the next one has replaced it on screen.** A controller has
+  no frame buffer, and lights its pixels straight from the slots. Two neighboring frames therefore have
+  to fit in the slots together, and a run in which they don't is refused.
+- **In a passage that outruns the link, we wait, and skip nothing.** The frame on screen stays there,
+  and the rest of the run plays that much later.
+- **Panels don't play in step.** Each plays the run's laps from the first frame when it joins, and has
+  a link of its own.
+- **Rule 7 doesn't cover an address that hasn't joined.** Its answers aren't paced, since that would
   take a record for each address, and they can be forged. It gets at most one answer for each hello,
   no longer than the hello, so the two hellos a second that a panel sends fit the slowest link.
-- **Is a panel its address and port, or just its address?** We assume both, so that panels can share
-  an address. One that restarts on a new port, as the `panel` command does, then has two streams on its
-  link for up to 10 seconds, which can break rule 7. The old one sends the loads that it had planned,
-  and then a packet about once a second.
-- **Should a load wait for a quieter moment?** We load whenever the link is free. A tile that takes
+- **A panel is its address and port,** so panels can share an address. A controller should keep its
+  port when it restarts. One that takes a new port, as the `panel` command does, has two streams on its
+  link for up to 10 seconds, which can be more than the link carries. The old one sends the loads that
+  it had planned, and then a packet about once a second.
+- **A load doesn't wait for a quieter moment.** We load whenever the link is free. A tile that takes
   longer to send than the 8 queued frames last then holds up their successors, even if a long still
-  frame comes before it's needed. The forecast reports that. Waiting would avoid it, but changes rule 5.
-- **Is the network trusted?** We assume so. One host can take all 1,024 places, or keep a panel from
-  joining by sending 4,096 hellos between that panel's hello and its first report.
+  frame comes before it's needed. The forecast reports that.
+- **The network is trusted.** One host can take all 1,024 places, or keep a panel from joining by
+  sending 4,096 hellos between that panel's hello and its first report.
 
 ## Rules that must always hold
 1. A frame is released only after all its tiles are confirmed in the right slots.
@@ -30,13 +30,25 @@
    or reordered.
 5. The tile that's replaced is the one needed furthest in the future, and a quiet link is used to
    load the tile needed soonest.
-6. Staff are told beforehand of every passage that would outrun the link at their chosen speed.
+6. Staff are told beforehand of every passage, in any lap, that would outrun the link at their chosen
+   speed. Passages that are alike share a line.
 7. A panel is never sent more than its link can carry.
+8. A run of laps plays, and is forecast, just as its frames would be if written out in one long file:
+   the same pictures on the same beats, the same loads and the same late frames, with no darkness or
+   pause added at a seam.
+9. A delayed packet from an earlier lap never changes what a later lap shows.
 
 ## Other rules
 - `serve` prints the forecast and then plays, even if some passages would be late.
 - Late frames that are due within a second of each other are reported as one passage.
-- The speed that `check` suggests keeps time, and the next one up doesn't.
+- The speed that `check` suggests keeps time, and the next one up doesn't, with the same `--laps` or
+  `--for`. So with `--for`, a lower speed is tried with the fewer laps that it takes.
+- `--for` goes by the run's length with no frame late. Late frames make it last longer.
+- The limit of 10,000,000 beats is only for a run of several laps.
+- A lap with no frame is reported at its `end` line, or at its `loop` line if it has no `end`.
+- A run that doesn't fit is refused by naming the frame that needs the most slots, and of several
+  such, the one that's played first.
+- In a passage's line, a lap's number has no commas, just as a frame's has none.
 - Tiles that look the same share a slot, whatever they're called.
 - A panel with more slots than `--slots` is sent only that many tiles at a time, so that the forecast
   holds for it. One with fewer is turned away.
@@ -48,5 +60,5 @@
   that was sent. So answers that are merely slow don't fill the link with repeats.
 - The wait before a repeat doubles with each try, up to a second, or the first wait if that's longer.
 - The server plays to 1,024 panels at most. Another gets no answer until there's room.
-- A panel that joins again starts from the first frame. The server saves nothing, and reads the
+- A panel that joins again starts the whole run afresh. The server saves nothing, and reads the
   animation only when it starts.

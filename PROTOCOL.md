@@ -24,6 +24,10 @@ If that address already has a stream, the answer to a hello waits for the packet
 
 A stream id is random and is accepted once, so a packet from an earlier stream means nothing.
 
+The server knows a panel by its address and port, so **keep the same port when the controller
+restarts.** Its new stream then replaces the old one. From a new port it's a second panel, and the two
+streams share its link for up to 10 seconds.
+
 ## Playing
 - **Load.** Store the pixels only if the version is higher than the slot's. Either way, report the
   slot and the version that it now has.
