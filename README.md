@@ -56,6 +56,10 @@ cells (at most 1,200). Colors, tiles and frames follow, and each name is defined
 
 Blank lines and comments go between blocks, and not among a block's rows.
 
+A line `loop` between blocks marks where the lap begins, and an optional later line `end` marks where
+it stops. Frames before `loop` open the run, once, and count as part of lap 1. Frames after `end` close
+it, once, and count as part of the last lap. With no `loop`, the lap is the whole animation.
+
 ## What's proved, and what's tested
 The numbers are those of the rules in NOTES.md. A proof covers the calls that return, so none of them
 says that the program can't panic or hang.

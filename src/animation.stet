@@ -44,12 +44,19 @@ pub fn Frame.of(cell_tiles: [TileId], beats: Beats) -> Frame? {
   Frame { tiles, cells, beats }
 }
 
+// The frames that repeat are `start..end`. Those before them open a run, and those after close it.
+pub data Lap { start: Size, end: Size } where start < end
+
+pub fn Lap.size(self) -> Size { @end - @start }
+
 pub type Animation {
   pub readonly shape: Shape,
   pub readonly tiles: List<Pixels>,
   pub readonly frames: List<Frame>,
+  pub readonly lap: Lap,
   uses: List<List<Size>>,  // for each tile, the numbers of the frames that use it, in order
 }
+  claim @lap.end <= @frames.size
   claim @uses.size == @tiles.size
   claim every frame in @frames {
     every tile in frame.tiles { tile < @tiles.size }
@@ -72,12 +79,15 @@ pub fn Animation.new(
   shape: Shape,
   take tiles: List<Pixels>,
   take frames: List<Frame>,
+  lap: Lap,
 ) -> Animation {
+  require lap.end <= frames.size
   require every frame in frames {
     every tile in frame.tiles { tile < tiles.size }
   }
 
   claim result.shape == shape and result.tiles == old tiles and result.frames == old frames
+  claim result.lap == lap
 
   var uses = List.filled(tiles.size, List<Size>())
   for number, frame in frames {
@@ -87,7 +97,7 @@ pub fn Animation.new(
     for tile in frame.tiles { uses[tile].push(number) }
   }
 
-  Animation { shape, tiles, frames, uses }
+  Animation { shape, tiles, frames, lap, uses }
 }
 
 // The first frame from `start` on that uses the tile, or the number of frames if none does.

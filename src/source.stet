@@ -1,11 +1,11 @@
 // Reads an animation from its text, whose format README.md describes.
 import codec
-import ./animation { Animation, Beats, Frame, Pixels, Shape, Side, TileId }
+import ./animation { Animation, Beats, Frame, Lap, Pixels, Shape, Side, TileId }
 
 pub table Problem | message: LogLine {
   bad_tile_size   | "expected `tile-size WIDTH HEIGHT`, with 1 to 400 pixels in all"
   bad_grid        | "expected `grid COLUMNS ROWS`, with 1 to 1200 cells in all"
-  unknown_line    | "expected `color CHARACTER RRGGBB`, `tile NAME` or `frame [BEATS]`"
+  unknown_line    | "expected `color CHARACTER RRGGBB`, `tile NAME`, `frame [BEATS]`, `loop` or `end`"
   bad_color       | "a color is one character and six hex digits"
   bad_beats       | "a frame lasts for 1 to 65535 beats"
   defined_twice   | "that name is already defined"
@@ -15,6 +15,10 @@ pub table Problem | message: LogLine {
   unknown_tile    | "this row has a tile that isn't defined above"
   too_many_tiles  | "this frame has more than 256 different tiles"
   no_frames       | "the animation has no frames"
+  second_loop     | "there's already a `loop` above"
+  second_end      | "there's already an `end` above"
+  end_before_loop | "this `end` has no `loop` above it"
+  empty_lap       | "the lap has no frames"
 }
 
 pub data Mistake { line_number: Size, problem: Problem }
@@ -99,13 +103,41 @@ fn read_frame(edit lines: Lines, shape: Shape, names: Map<Text, TileId>, beats: 
   Frame.of(cells, beats) else fail too_many_tiles
 }
 
+// What the `loop` and `end` lines so far have said.
+type Marks = unmarked | begun(start: Size, line_number: Size) | ended(Lap)
+
+fn Marks.after_loop(self, frame_count: Size, lines: Lines) -> Marks {
+  if self is not :unmarked { fail lines.mistake(:second_loop) }
+  :begun(frame_count, lines.taken)
+}
+
+fn Marks.after_end(self, frame_count: Size, lines: Lines) -> Marks {
+  match self {
+    :unmarked => fail lines.mistake(:end_before_loop)
+    :begun(start, _) if start < frame_count => :ended(Lap { start, end: frame_count })
+    :begun(_, _) => fail lines.mistake(:empty_lap)
+    :ended(_) => fail lines.mistake(:second_end)
+  }
+}
+
+// Returns the lap, once the whole file has been read.
+fn Marks.lap(self, frame_count: Size, lines: Lines) -> Lap {
+  match self {
+    :unmarked if frame_count > 0 => Lap { start: 0, end: frame_count }
+    :unmarked => fail lines.mistake(:no_frames)
+    :begun(start, _) if start < frame_count => Lap { start, end: frame_count }
+    :begun(_, line_number) => fail Mistake { line_number, problem: :empty_lap }
+    :ended(lap) => lap
+  }
+}
+
 pub fn parse(text: Str) -> Animation fails Mistake {
   var lines = Lines { all: text.lines() }
   shape = read_shape(edit lines)
 
   // Tiles that look the same are one tile, whatever they're called, so they share a slot.
   var ids = Map<Pixels, TileId>(), names = Map<Text, TileId>()
-  var colors = Map<Char, Pixels>(), frames = List<Frame>()
+  var colors = Map<Char, Pixels>(), frames = List<Frame>(), marks = Marks.unmarked
   loop {
     match lines.next_words() {
       [] => break
@@ -124,10 +156,12 @@ pub fn parse(text: Str) -> Animation fails Mistake {
         beats = parse_beats(digits) else fail lines.mistake(:bad_beats)
         frames.push(read_frame(edit lines, shape, names, beats))
       }
+      ["loop"] => marks = marks.after_loop(frames.size, lines)
+      ["end"] => marks = marks.after_end(frames.size, lines)
       else => fail lines.mistake(:unknown_line)
     }
   }
 
-  if frames.is_empty() { fail lines.mistake(:no_frames) }
-  Animation.new(shape, ids.keys(), frames)
+  lap = marks.lap(frames.size, lines)
+  Animation.new(shape, ids.keys(), frames, lap)
 }

@@ -49,6 +49,36 @@ test mistake_in {
   "{header}frame 65535\na a"    => none
 }
 
+// Writes a line for each word, after the header's six. An "f" is a frame, which takes two.
+fn marked(words: Str) -> Text {
+  header + words.words().map(word => if word == "f" { "frame\na a\n" } else { "{word}\n" }).join("")
+}
+
+test "the lap runs from `loop` to `end`, or to the last frame, and with neither it's every frame" {
+  (words, start, end) =
+    each(("f f f", 0, 3), ("loop f f f end", 0, 3), ("f loop f f", 1, 3), ("f loop f end f", 1, 2))
+  show = parse(marked(words))
+  expect show.frames.size == 3 and show.lap == Lap { start, end }
+}
+
+test "a misplaced `loop` or `end` is a mistake that names its line" {
+  (words, line_number, problem) = each(
+    ("loop f loop f", 10, Problem.second_loop),
+    ("loop f end loop f", 11, :second_loop),
+    ("loop f end f end", 13, :second_end),
+    ("f end loop f", 9, :end_before_loop),
+    ("f loop end f", 10, :empty_lap),
+    ("f loop # #", 9, :empty_lap),
+    ("loop #", 7, :empty_lap),
+  )
+  expect mistake_in(marked(words)) == (line_number, problem)
+}
+
+test "a row that names a tile called loop or end marks nothing" {
+  tiles = "tile-size 1 1\ngrid 1 1\ncolor x 000000\ntile loop\nx\ntile end\nx\n"
+  expect parse("{tiles}frame\nend\nframe\nloop\n").lap == Lap { start: 0, end: 2 }
+}
+
 test "a frame may have 256 different tiles, and no more" {
   count = each(256, 257)
   var text = "tile-size 9 1\ngrid {count} 1\ncolor 0 000000\ncolor 1 ffffff\n", row = ""
