@@ -1,5 +1,6 @@
 // Small animations and times that several modules' tests share.
-import ./animation { Animation, Frame, Lap, Shape }
+import random
+import ./animation { Animation, Beats, Frame, Lap, Shape }
 
 pub fn at(ms: Int) -> MonotonicTime { MonotonicTime.distant_past() + Duration.from_ms(ms) }
 
@@ -39,4 +40,25 @@ pub fn scrolling(
   pixels = List.filled(shape.tile_bytes(), u8(0))
   tiles = List.filled((frame_count - 1) * step + columns, pixels)
   Frozen.of(Animation.new(shape, tiles, frames, Lap { start: 0, end: frame_count }))
+}
+
+// Up to a dozen frames of two cells and a few beats, any stretch of which may be the lap.
+pub fn drawn_pattern(edit rng: random.Rng) -> Frozen<Animation> {
+  words = List.filled_by(rng.between(1, 12), _ => {
+    "{Char('a' + u8(rng.below(9)))}{Char('a' + u8(rng.below(9)))}"
+  })
+
+  show = lettered(words.join(" "), tile_side: rng.between(1, 20))
+  frames = show.frames.map(frame => Frame { ..frame, beats: Beats(1 << rng.below(5)) })
+  start = rng.below(frames.size)
+  lap = Lap { start, end: rng.between(start + 1, frames.size) }
+  Frozen.of(Animation.new(show.shape, show.tiles, frames, lap))
+}
+
+// Writes out every lap, as staff used to. This shares nothing with laps.stet.
+pub fn long_file(show: Animation, lap_count: Int) -> Frozen<Animation> {
+  var frames = copy show.frames[..show.lap.start]
+  for _ in 0..lap_count { frames.extend(show.frames[show.lap.start..show.lap.end]) }
+  frames.extend(show.frames[show.lap.end..])
+  Frozen.of(Animation.new(show.shape, show.tiles, frames, Lap { start: 0, end: frames.size }))
 }

@@ -1,0 +1,37 @@
+import random
+import ./samples { drawn_pattern, lettered, long_file }
+
+test "a run opens once, repeats its lap, and closes once" {
+  run = Run.new(lettered("a b c d", lap: Lap { start: 1, end: 3 }), 3)
+  expect run.frame_count == 8
+  expect List.filled_by(8, number => run.file_number(number)) == [0, 1, 2, 1, 2, 1, 2, 3]
+  expect List.filled_by(8, number => run.seams_before(number)) == [0, 0, 0, 1, 1, 2, 2, 2]
+}
+
+test "a run has the frames of the long file, and finds the same next use of each tile" (seed: u32) {
+  var rng = random.new(seed)
+  show = drawn_pattern(edit rng)
+  run = Run.new(show, rng.between(1, 5))
+  long = long_file(show, run.lap_count)
+  expect List.filled_by(run.frame_count, number => copy run.frame(number)) == long.frames
+  for start in 0..=run.frame_count {
+    for tile in 0..show.tiles.size {
+      expect run.next_use(tile, start) == long.next_use(tile, start)
+    }
+  }
+}
+
+test "several laps may have 10,000,000 beats with the opening and closing, and no more" {
+  show = lettered("a b c d e", lap: Lap { start: 1, end: 4 })
+  expect Run.new(show, 3_333_332).frame_count == 9_999_998
+  expect Run.new(show, each(3_333_333, Int.max_value())) fails TooManyBeats {}
+  expect Run.new(lettered("a b"), 5_000_000).frame_count == 10_000_000
+}
+
+test "one lap may have any number of beats" {
+  dot = lettered("a")
+  frames = List.filled(200, Frame { ..dot.frames[0], beats: 65_535 })
+  show = Frozen.of(Animation.new(dot.shape, dot.tiles, frames, Lap { start: 0, end: 1 }))
+  expect Run.new(show, 1).frame_count == 200
+  expect Run.new(show, 2) fails TooManyBeats {}
+}
