@@ -36,6 +36,9 @@ streams share its link for up to 10 seconds.
 - **Start.** Show frame 0. The server sends this once it has filled the slots and the queue.
 - **Ping.** Do nothing. The server sends one after a second with nothing else to say.
 
+A run of several laps looks like one long animation. The welcome counts all its frames, and their
+numbers, like the slots' versions, go on rising through the laps.
+
 Show each later frame when the one before has lasted for its beats, or as soon as it arrives after
 that. Never skip one. Report each time that a frame goes on screen, and at least every 200 ms.
 "Frames shown" includes the one on screen, and tells the server that the earlier ones' slots are free.

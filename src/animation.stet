@@ -135,18 +135,3 @@ pub spec fn tiles_around(frames: [Frame], number: Int) -> [TileId] {
 pub spec fn fits(frames: [Frame], slot_count: Int) -> Bool {
   every number in 0..frames.size { tiles_around(frames, number).size <= slot_count }
 }
-
-// A frame stays on screen while the next one's tiles are loaded, so the two have to fit together.
-pub fn Animation.slots_needed_for(self, number: Size) -> Int {
-  claim result == tiles_around(@frames, number).size
-
-  tiles = @frames[number].tiles
-  if number == 0 { return tiles.size }
-  tiles.size + @frames[number - 1].tiles.count(tile => not tiles.has(tile))
-}
-
-pub fn Animation.slots_needed(self) -> Int {
-  var most = 0
-  for number in 0..@frames.size { most = max(most, @slots_needed_for(number)) }
-  most
-}

@@ -1,4 +1,4 @@
-// Tells staff which passages would outrun the link, by rehearsing the whole animation.
+// Tells staff which passages would outrun the link, by rehearsing the whole run.
 import ./rehearsal { Rehearsal, Timing }
 import ./setup { Setup }
 import ./wire { Fps }
@@ -166,7 +166,7 @@ pub fn Forecast.lines(self, setup: Setup) -> List<Text> {
   }
 
   summary: List<Text> = [
-    "{show.frames.size.with_noun("frame", "frames")} and {show.tiles.size.with_noun("tile", "tiles")}, lasting {clock_text(@length)} at {setup.fps} fps.",
+    "{show.animation.frames.size.with_noun("frame", "frames")} and {show.animation.tiles.size.with_noun("tile", "tiles")}, lasting {clock_text(@length)} at {setup.fps} fps.",
     "It needs {show.slots_needed()} of the {setup.slot_count} slots, makes {@load_count.with_noun("load", "loads")}, and starts after {delay_text(@warm_up)}.",
     verdict,
   ]

@@ -1,4 +1,5 @@
 import random
+import ./laps { Run }
 import ./link { Link }
 import ./samples { lettered }
 
@@ -55,7 +56,7 @@ test "the forecast passes at the suggested speed, and not at the next one up" (s
   words = List.filled_by(12, _ => "{Char('a' + u8(rng.below(9)))}{Char('a' + u8(rng.below(9)))}")
   show = lettered(words.join(" "), tile_side: rng.between(1, 20))
   line = Link { speed: rng.between(9600, 200_000), round_trip: 1ms * rng.between(5, 100) }
-  var setup = Setup.new(show, show.slots_needed() + rng.below(3), line, 1000)
+  var setup = Setup.new(show, Run.new(show).slots_needed() + rng.below(3), line, 1000)
   suggested = slower_speed(setup) else 0
   for fps in max(suggested, 1)..=suggested + 1 {
     setup.fps = fps

@@ -26,6 +26,15 @@ pub spec fn repeated(frames: [Frame], count: Int) -> [Frame] {
   if count <= 0 { [] } else { repeated(frames, count - 1) + frames }
 }
 
+// The beats of the opening, every lap and the closing.
+pub spec fn run_beats(show: Animation, lap_count: Int) -> Int {
+  written_out(show.frames, show.lap, lap_count).sum(frame => Int(frame.beats))
+}
+
+pub spec fn is_short_enough(show: Animation, lap_count: Int) -> Bool {
+  lap_count == 1 or run_beats(show, lap_count) <= 10_000_000
+}
+
 pub data TooManyBeats {}
 
 TooManyBeats is Shown {
@@ -37,6 +46,7 @@ TooManyBeats is Shown {
 fn beats_in(frames: [Frame]) -> Int { frames.sum(frame => Int(frame.beats)) }
 
 pub fn Run.new(show: Frozen<Animation>, lap_count: LapCount = 1) -> Run fails TooManyBeats {
+  claim succeeds == is_short_enough(show, lap_count)
   claim if succeeds { result.animation == show and result.lap_count == lap_count }
 
   lap = show.lap
@@ -81,3 +91,36 @@ pub fn Run.next_use(self, tile: TileId, start: Size) -> Size {
   if in_next_lap < lap.end { return in_next_lap + (seams + 1) * lap.size() }
   in_file + (@lap_count - 1) * lap.size()
 }
+
+// A frame stays on screen while the next one's tiles are loaded, so the two have to fit together.
+pub fn Run.slots_needed_for(self, number: Size) -> Int {
+  claim result == animation.tiles_around(@frames, number).size
+
+  tiles = @frame(number).tiles
+  if number == 0 { return tiles.size }
+  tiles.size + @frame(number - 1).tiles.count(tile => not tiles.has(tile))
+}
+
+// Returns the first of the frames that need the most slots.
+pub fn Run.fullest_frame(self) -> Size {
+  claim result < @frames.size
+  claim animation.fits(@frames, animation.tiles_around(@frames, result).size)
+
+  lap = @animation.lap
+  closing_start = @frame_count - (@animation.frames.size - lap.end)
+  var fullest = 0, most = @slots_needed_for(0), number = 0
+  while number < @frame_count {
+    needed = @slots_needed_for(number)
+    if needed > most {
+      fullest = number
+      most = needed
+    }
+
+    // After the first seam, the laps have no neighbors that haven't been seen.
+    number = if number == lap.end { max(number + 1, closing_start) } else { number + 1 }
+  }
+
+  fullest
+}
+
+pub fn Run.slots_needed(self) -> Int { @slots_needed_for(@fullest_frame()) }

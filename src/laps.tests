@@ -35,3 +35,15 @@ test "one lap may have any number of beats" {
   expect Run.new(show, 1).frame_count == 200
   expect Run.new(show, 2) fails TooManyBeats {}
 }
+
+test "the fullest frame is the first in the long file that needs the most slots" (seed: u32) {
+  var rng = random.new(seed)
+  show = drawn_pattern(edit rng)
+  run = Run.new(show, rng.between(1, 5))
+  frames = long_file(show, run.lap_count).frames
+  needs = List.filled_by(frames.size, number => {
+    Set.of(frames[number].tiles + frames[max(number - 1, 0)].tiles).size
+  })
+
+  expect run.slots_needed() == needs.max() and run.fullest_frame() == needs.find(run.slots_needed())
+}

@@ -1,6 +1,7 @@
 // The server's record of one panel's slots. Every load and every layout is made here, so the rules
 // that protect the picture are all in this file, whatever the planner proposes.
-import ./animation { Animation, Frame, TileId }
+import ./animation { Frame, TileId }
+import ./laps { Run }
 import ./panel { SlotCount }
 import ./wire { Layout, Load, ToPanel }
 
@@ -12,7 +13,7 @@ pub data Slot {
 }
 
 pub type Ledger {
-  pub readonly show: Frozen<Animation>,
+  pub readonly show: Run,
   pub readonly slots: List<Slot>,
   pub readonly released: Size = 0,  // how many frames have been released
   pub readonly shown: Size = 0,  // how many of them the panel has reported showing
@@ -63,19 +64,19 @@ pub spec fn stands_behind(ledger: Ledger, message: ToPanel) -> Bool {
       and load.version <= ledger.slots[load.slot].version
       and if load.version == ledger.slots[load.slot].version {
         ledger.slots[load.slot].tile is some(tile)
-          and tile < ledger.show.tiles.size
-          and load.pixels == ledger.show.tiles[tile]
+          and tile < ledger.show.animation.tiles.size
+          and load.pixels == ledger.show.animation.tiles[tile]
       }
     :start | :ping | :welcome(_) | :too_few_slots(_) => true
   }
 }
 
-// Nothing of the animation has been loaded or released yet.
-pub spec fn is_blank(ledger: Ledger, show: Animation) -> Bool {
+// Nothing of the run has been loaded or released yet.
+pub spec fn is_blank(ledger: Ledger, show: Run) -> Bool {
   ledger.show == show and ledger.released == 0 and every slot in ledger.slots { slot == Slot {} }
 }
 
-pub fn Ledger.new(show: Frozen<Animation>, slot_count: SlotCount) -> Ledger {
+pub fn Ledger.new(show: Run, slot_count: SlotCount) -> Ledger {
   Ledger { show, slots: List.filled(slot_count, Slot {}) }
 }
 
@@ -93,12 +94,12 @@ pub fn Ledger.load(edit self, slot: Size, tile: TileId) -> Load {
     if layout.number + 1 >= @shown { not layout.slots.has(result.slot) }
   }
 
-  claim result.slot == slot and result.pixels == @show.tiles[tile]
+  claim result.slot == slot and result.pixels == @show.animation.tiles[tile]
   claim result.version > (old @slots)[slot].version and result.version == @slots[slot].version
 
   version = @slots[slot].version + 1
   @slots[slot] = Slot { tile, version }
-  Load { slot: u8(slot), version, pixels: @show.tiles[tile] }
+  Load { slot: u8(slot), version, pixels: @show.animation.tiles[tile] }
 }
 
 // A receipt for an earlier version says nothing about what the slot holds now.
@@ -124,8 +125,8 @@ pub fn Ledger.can_release(self) -> Bool {
         any slot in @slots { slot.tile == tile and slot.is_confirmed }
       })
 
-  @released < min(@shown + wire.max_queued_frames, @show.frames.size)
-    and @show.frames[@released].tiles.all(tile => find_confirmed(@slots, tile) is not none)
+  @released < min(@shown + wire.max_queued_frames, @show.frame_count)
+    and @show.frame(@released).tiles.all(tile => find_confirmed(@slots, tile) is not none)
 }
 
 // Returns the next frame's layout, if it can be released.
@@ -142,7 +143,7 @@ pub fn Ledger.release(edit self) -> Layout? {
 
   if not @can_release() { return none }
   number = @released
-  frame = @show.frames[number]
+  frame = @show.frame(number)
   homes = frame.tiles.map(tile => u8(find_confirmed(@slots, tile) else panic("it was just found")))
   for slot in homes {
     @slots[slot].needed_until = max(@slots[slot].needed_until, number + 1)

@@ -7,7 +7,7 @@ fn Ledger.fill(edit self, slot: Size, tile: TileId) {
 }
 
 test "a frame is released only once all its tiles are confirmed" {
-  var ledger = Ledger.new(lettered("aba"), 3)
+  var ledger = Ledger.new(Run.new(lettered("aba")), 3)
   ledger.fill(2, 0)
   expect ledger.release() is none
   expect ledger.load(0, 1) == Load { slot: 0, version: 1, pixels: ['b', 'b', 'b'] }
@@ -18,7 +18,7 @@ test "a frame is released only once all its tiles are confirmed" {
 }
 
 test "a receipt for another version or slot confirms nothing" {
-  var ledger = Ledger.new(lettered("b"), 2)
+  var ledger = Ledger.new(Run.new(lettered("b")), 2)
   ledger.fill(0, 0)
   _ = ledger.load(0, 1)
   (slot, version) = each((u8(0), u32(1)), (0, 3), (1, 0), (9, 2))
@@ -27,7 +27,7 @@ test "a receipt for another version or slot confirms nothing" {
 }
 
 test "a slot is needed until a later frame has replaced its last one on screen" {
-  var ledger = Ledger.new(lettered("a a b"), 2)
+  var ledger = Ledger.new(Run.new(lettered("a a b")), 2)
   ledger.fill(0, 0)
   ledger.fill(1, 1)
   for _ in 0..3 { expect ledger.release() is not none }
@@ -38,7 +38,7 @@ test "a slot is needed until a later frame has replaced its last one on screen" 
 }
 
 test "an old report is ignored, and so is one of a frame that wasn't released" {
-  var ledger = Ledger.new(lettered("a a a"), 1)
+  var ledger = Ledger.new(Run.new(lettered("a a a")), 1)
   ledger.fill(0, 0)
   for _ in 0..2 { _ = ledger.release() }
   ledger.note_shown(2)
@@ -47,7 +47,7 @@ test "an old report is ignored, and so is one of a frame that wasn't released" {
 }
 
 test "no more frames are released than the panel can queue" {
-  var ledger = Ledger.new(lettered("a ".repeat(20)), 1)
+  var ledger = Ledger.new(Run.new(lettered("a ".repeat(20))), 1)
   ledger.fill(0, 0)
   while ledger.release() is not none {}
   expect ledger.released == 8

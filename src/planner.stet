@@ -30,10 +30,10 @@ pub spec fn needed_at(books: Ledger, tile: TileId?) -> Int {
 // later than the one that's replaced.
 pub spec fn is_best_trade(books: Ledger, slot: Int, tile: TileId) -> Bool {
   0 <= slot < books.slots.size
-    and tile < books.show.tiles.size
+    and tile < books.show.animation.tiles.size
     and not holds(books.slots, tile)
     and needed_at(books, tile) < needed_at(books, books.slots[slot].tile)
-    and (every other in 0..books.show.tiles.size {
+    and (every other in 0..books.show.animation.tiles.size {
       holds(books.slots, other) or needed_at(books, tile) <= needed_at(books, other)
     })
     and every other in books.slots {
@@ -43,7 +43,7 @@ pub spec fn is_best_trade(books: Ledger, slot: Int, tile: TileId) -> Bool {
 
 // No missing tile is needed sooner than any that's in a slot, so no load would help.
 pub spec fn is_stocked(books: Ledger) -> Bool {
-  every tile in 0..books.show.tiles.size {
+  every tile in 0..books.show.animation.tiles.size {
     holds(books.slots, tile)
       or every slot in books.slots { needed_at(books, slot.tile) <= needed_at(books, tile) }
   }
@@ -55,16 +55,16 @@ pub spec fn Planner.tracks(self, books: Ledger, slots: [Slot]) -> Bool {
   is_heap(items, is_sooner)
     and (every i, slot in slots {
       if slot.tile is some(tile) {
-        tile < books.show.tiles.size and every j in 0..i { slots[j].tile != tile }
+        tile < books.show.animation.tiles.size and every j in 0..i { slots[j].tile != tile }
       }
     })
     and (every item in items {
-      item.tile < books.show.tiles.size
+      item.tile < books.show.animation.tiles.size
         and item.frame == needed_at(books, item.tile)
         and not holds(slots, item.tile)
         and items.count_of(item) == 1
     })
-    and every tile in 0..books.show.tiles.size {
+    and every tile in 0..books.show.animation.tiles.size {
       holds(slots, tile)
         or needed_at(books, tile) == books.show.frames.size
         or any item in items { item.tile == tile }
@@ -76,12 +76,12 @@ pub fn Planner.new(ledger: Ledger) -> Planner {
   claim result.tracks(ledger, ledger.slots)
 
   show = ledger.show
-  var missing = List.filled_by(show.tiles.size, tile => Missing {
+  var missing = List.filled_by(show.animation.tiles.size, tile => Missing {
     frame: show.next_use(tile, ledger.first_needed()),
     tile,
   })
 
-  missing.retain(each => each.frame < show.frames.size)
+  missing.retain(each => each.frame < show.frame_count)
   Planner { missing: Heap.of(missing, is_sooner) }
 }
 
@@ -89,7 +89,7 @@ pub fn Planner.new(ledger: Ledger) -> Planner {
 fn next_use_of_slot(ledger: Ledger, slot: Size) -> Size {
   claim result == needed_at(ledger, ledger.slots[slot].tile)
 
-  tile = ledger.slots[slot].tile else return ledger.show.frames.size
+  tile = ledger.slots[slot].tile else return ledger.show.frame_count
   ledger.show.next_use(tile, ledger.first_needed())
 }
 
@@ -130,7 +130,7 @@ pub fn Planner.choose(edit self, ledger: Ledger) -> Choice? {
 
   prove every item in before { item == wanted or rest.has(item) }
 
-  if ledger.slots[slot].tile is some(tile) and next_uses[slot] < ledger.show.frames.size {
+  if ledger.slots[slot].tile is some(tile) and next_uses[slot] < ledger.show.frame_count {
     @missing.push(Missing { frame: next_uses[slot], tile }, is_sooner)
     spec evicted = Missing { frame: next_uses[slot], tile }
     prove not rest.has(evicted)
@@ -139,7 +139,7 @@ pub fn Planner.choose(edit self, ledger: Ledger) -> Choice? {
 
   spec after = ledger.slots.with_item_at(slot, Slot { tile: wanted.tile })
   prove holds(after, wanted.tile) by { prove after[slot].tile == wanted.tile }
-  prove every tile in 0..ledger.show.tiles.size {
+  prove every tile in 0..ledger.show.animation.tiles.size {
     holds(after, tile)
       == (tile == wanted.tile or (holds(ledger.slots, tile) and ledger.slots[slot].tile != tile))
   }

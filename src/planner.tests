@@ -1,3 +1,4 @@
+import ./laps { Run }
 import ./samples { lettered }
 import ./panel
 
@@ -5,10 +6,10 @@ fn letter(tile: TileId) -> Char { Char('a' + u8(tile)) }
 
 // Plays an animation over an instant link. Returns each frame's number as it's shown, and each load
 // between them, as "+c" for an empty slot or "a>c" for a replacement.
-fn history(words: Str, slot_count: panel.SlotCount) -> Text {
-  show = lettered(words)
+fn history(words: Str, slot_count: panel.SlotCount, lap_count: Int = 1) -> Text {
+  show = Run.new(lettered(words), lap_count)
   var ledger = Ledger.new(show, slot_count), planner = Planner.new(ledger), events = List<Text>()
-  for number in 0..show.frames.size {
+  for number in 0..show.frame_count {
     while planner.choose(ledger) is some(Choice { slot, tile, .. }) {
       before = ledger.slots[slot].tile.map(old_tile => "{letter(old_tile)}>") else "+"
       events.push("{before}{letter(tile)}")
@@ -40,6 +41,10 @@ test "a tile isn't replaced by one that's needed after it" {
   expect history("a b a b a c", 2) == "+a +b 0 1 2 3 4 b>c 5"
 }
 
+test "at a seam, the tile that the next lap needs soonest is kept, and the next is loaded ahead" {
+  expect history("a b a c d", 3, lap_count: 2) == "+a +b +c 0 1 2 b>d 3 4 c>b 5 d>c 6 7 b>d 8 9"
+}
+
 type Letter = u8 where 'a' <= it <= 'h'
 type Pairs = List<(Letter, Letter)> where it.size > 0
 type Spare = Int where 0 <= it <= 3
@@ -56,7 +61,7 @@ fn frames_until(words: [Text], start: Int, tile: TileId?) -> Int {
 
 test "every choice is the one that reading ahead gives" (pairs: Pairs, spare: Spare) {
   words = pairs.map(((a, b)) => "{Char(a)}{Char(b)}")
-  show = lettered(words.join(" "))
+  show = Run.new(lettered(words.join(" ")))
   var ledger = Ledger.new(show, show.slots_needed() + spare), planner = Planner.new(ledger)
   for number in 0..words.size {
     on_screen = max(number - 1, 0)

@@ -116,7 +116,7 @@ pub fn play(setup: Setup) -> Outcome {
   while rehearsal.next_frame() is some(change) {
     if change.number == 0 { warm_up = rehearsal.elapsed() }
     frames.push(Timing { due_at: 1s * beats / setup.fps, late_by: change.late_by })
-    beats += setup.show.frames[change.number].beats
+    beats += setup.show.frame(change.number).beats
   }
 
   Outcome { warm_up, length: 1s * beats / setup.fps, load_count: rehearsal.load_count(), frames }

@@ -1,6 +1,7 @@
 import random
+import ./laps { Run }
 import ./forecast
-import ./samples { lettered, scrolling }
+import ./samples { drawn_pattern, lettered, long_file, scrolling }
 
 fn delays(setup: Setup) -> List<Duration> { play(setup).frames.map(frame => frame.late_by) }
 
@@ -33,7 +34,19 @@ test "any setup plays to its end" (seed: u32, link: Link, fps: wire.Fps) {
   var rng = random.new(seed)
   words = List.filled_by(20, _ => "{Char('a' + u8(rng.below(9)))}{Char('a' + u8(rng.below(9)))}")
   show = lettered(words.join(" "), tile_side: rng.between(1, 20))
-  expect delays(Setup.new(show, show.slots_needed(), link, fps)).size == 20
+  expect delays(Setup.new(show, Run.new(show).slots_needed(), link, fps)).size == 20
+}
+
+test "a run of laps has the long file's warm-up, length, loads and late frames" (seed: u32) {
+  var rng = random.new(seed)
+  show = drawn_pattern(edit rng)
+  lap_count = rng.between(1, 6)
+  long = long_file(show, lap_count)
+  slots = Run.new(long).slots_needed() + rng.below(4)
+  line = Link { speed: 9600 << rng.below(7), round_trip: 1ms * rng.below(100) }
+  fps = rng.between(1, 100)
+  expect play(Setup.new(show, slots, line, fps, lap_count))
+    == play(Setup.new(long, slots, line, fps))
 }
 
 type Way = to_panel | to_server
@@ -76,14 +89,14 @@ fn drawn_setup(seed: u32) -> Setup {
   columns = rng.between(1, rng.between(1, 24))
   show = scrolling(200, columns, rng.between(1, columns), rng.between(1, rng.between(1, 20)))
   line = Link { speed: 9600 << rng.below(7), round_trip: 1ms * rng.below(1 << rng.below(10)) }
-  Setup.new(show, show.slots_needed() + rng.below(64), line, 1000)
+  Setup.new(show, Run.new(show).slots_needed() + rng.below(64), line, 1000)
 }
 
 // How long a frame of a scrolling animation takes if nothing overlaps: its tiles and their
 // receipts, its layout and that receipt, and the report that it's shown. Each of the two exchanges
 // has a round trip, and may wait for a routine report. The sizes are from PROTOCOL.md.
 fn time_for_frame(setup: Setup) -> Duration {
-  shape = setup.show.shape
+  shape = setup.show.animation.shape
   loads = setup.show.slots_needed() - shape.columns
   packets = 2 * loads + 5
   bytes = loads * (15 + shape.tile_bytes() + 19) + (16 + shape.columns + 18) + 3 * 14
@@ -94,7 +107,7 @@ test "a passage that outruns the link takes no longer than its packets would, on
   seed: u32,
 ) {
   setup = drawn_setup(seed)
-  expect total(delays(setup)) <= time_for_frame(setup) * setup.show.frames.size
+  expect total(delays(setup)) <= time_for_frame(setup) * setup.show.frame_count
 }
 
 type HeldFrames = u8 where 1 <= it <= 20

@@ -1,17 +1,20 @@
-// An animation together with the panels, link and speed that it's to be played on.
+// An animation together with the panels, link and speed that it's to be played on, and for how
+// long.
 import ./animation { Animation }
+import ./laps { LapCount, Run }
 import ./link { Link }
 import ./panel { SlotCount }
 import ./wire { Fps, Welcome }
 
 pub type Setup {
-  pub readonly show: Frozen<Animation>,
+  pub readonly show: Run,
   pub readonly slot_count: SlotCount,
   pub readonly link: Link,
   pub fps: Fps,
 }
   claim animation.fits(@show.frames, @slot_count)
 
+// `frame` is a number in the file.
 pub data TooFewSlots { frame: Size, needed: Int }
 
 TooFewSlots is Shown {
@@ -21,18 +24,27 @@ TooFewSlots is Shown {
 }
 
 // A stream with too few slots would wait forever, so it's refused here, naming the worst frame.
-pub fn Setup.new(show: Frozen<Animation>, slot_count: SlotCount, link: Link, fps: Fps) -> Setup
-    fails TooFewSlots {
-  claim succeeds == animation.fits(show.frames, slot_count)
+pub fn Setup.new(
+  pattern: Frozen<Animation>,
+  slot_count: SlotCount,
+  link: Link,
+  fps: Fps,
+  lap_count: LapCount = 1,
+) -> Setup {
+  claim succeeds
+    == (laps.is_short_enough(pattern, lap_count)
+      and animation.fits(laps.written_out(pattern.frames, pattern.lap, lap_count), slot_count))
 
-  needs = List.filled_by(show.frames.size, number => show.slots_needed_for(number))
-  if needs.find_max_by(needed => needed) is some(frame) and needs[frame] > slot_count {
-    fail TooFewSlots { frame, needed: needs[frame] }
+  show = Run.new(pattern, lap_count)
+  fullest = show.fullest_frame()
+  needed = show.slots_needed_for(fullest)
+  if needed > slot_count {
+    fail TooFewSlots { frame: show.file_number(fullest), needed }
   }
 
   Setup { show, slot_count, link, fps }
 }
 
 pub fn Setup.welcome(self, stream: u64) -> Welcome {
-  Welcome { stream, shape: @show.shape, fps: @fps, frame_count: u32(@show.frames.size) }
+  Welcome { stream, shape: @show.animation.shape, fps: @fps, frame_count: u32(@show.frame_count) }
 }

@@ -1,3 +1,5 @@
+import ./laps { Run }
+
 const header = "tile-size 2 1\ngrid 2 1\ncolor . 000000\ncolor # ff8000\ntile a\n#.\n"
 
 fn mistake_in(text: Str) -> (Int, Problem)? {
@@ -17,11 +19,12 @@ test "an animation is read with its colors, tiles and beats" {
 
 test "tiles that look the same share a slot" {
   show = parse("{header}tile twin\n#.\nframe\na twin\n")
-  expect show.tiles.size == 1 and show.slots_needed() == 1
+  expect show.tiles.size == 1 and Run.new(Frozen.of(show)).slots_needed() == 1
 }
 
 test "neighboring frames need their slots together" {
-  show = parse("{header}tile b\n..\ntile c\n##\nframe\na b\nframe\nb c\nframe\nc c\n")
+  text = "{header}tile b\n..\ntile c\n##\nframe\na b\nframe\nb c\nframe\nc c\n"
+  show = Run.new(Frozen.of(parse(text)))
   expect List.filled_by(3, number => show.slots_needed_for(number)) == [2, 3, 2]
   expect show.slots_needed() == 3
 }

@@ -64,7 +64,7 @@ pub fn Stream.lend_link(edit self, datagram_bytes: Size, now: MonotonicTime) -> 
   true
 }
 
-pub fn Stream.is_finished(self) -> Bool { @ledger.shown == @ledger.show.frames.size }
+pub fn Stream.is_finished(self) -> Bool { @ledger.shown == @ledger.show.frame_count }
 
 pub fn Stream.receive(edit self, report: Report) {
   claim has_same_tiles(old @ledger, @ledger) and identical(@pacer, old @pacer)
@@ -90,7 +90,7 @@ spec fn trades_well(before: Ledger, after: Ledger, sent: ToPanel?) -> Bool {
       if sent is some(:load(load)) and load.slot == i and slot.version > earlier.version {
         slot.tile is some(tile)
           and planner.is_best_trade(before, i, tile)
-          and load.pixels == after.show.tiles[tile]
+          and load.pixels == after.show.animation.tiles[tile]
           and load.version == slot.version
           and not slot.is_confirmed
       } else {

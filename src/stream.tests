@@ -1,4 +1,5 @@
 import random
+import ./laps { Run }
 import ./panel { Panel }
 import ./samples { at, lettered }
 
@@ -68,6 +69,17 @@ test "an animation is refused if two neighboring frames don't fit together" {
   }
 }
 
+test "with several laps, a lap's last frame and its first have to fit together too" {
+  show = lettered("aa ab bc cd dd", lap: animation.Lap { start: 1, end: 4 })
+  expect Setup.new(show, 3, lan, 10, 1).show.slots_needed() == 3
+  expect Setup.new(show, 3, lan, 10, each(2, 1000)) fails setup.TooFewSlots { frame: 1, needed: 4 }
+}
+
+test "a refusal gives the file's number for a frame of the closing" {
+  show = lettered("aa ab cd", lap: animation.Lap { start: 0, end: 2 })
+  expect Setup.new(show, 3, lan, 10, 7) fails setup.TooFewSlots { frame: 2, needed: 4 }
+}
+
 // Loses a third of the packets, and delivers the rest up to three times. Most copies take a few
 // milliseconds, and some take long enough for their slot to have been loaded several times over.
 type BadNetwork<T> { rng: random.Rng, in_flight: List<(Int, T)> = [] }
@@ -89,11 +101,12 @@ fn BadNetwork.deliver<T: Copy>(edit self, ms: Int) -> List<T> {
 
 fn letters(tiles: [List<u8>]) -> Text { tiles.map(pixels => "{Char(pixels[0])}").join("") }
 
-test "on a bad network, the panel shows every frame and never a wrong tile" (seed: u32) {
-  var rng = random.new(seed)
-  words = List.filled_by(30, _ => letters(List.filled_by(3, _ => ['a' + u8(rng.below(10))])))
-  show = lettered(words.join(" "))
-  setup = Setup.new(show, show.slots_needed() + rng.below(3), lan, 50)
+fn drawn_words(edit rng: random.Rng, count: Size) -> List<Text> {
+  List.filled_by(count, _ => letters(List.filled_by(3, _ => ['a' + u8(rng.below(10))])))
+}
+
+// Checks the picture against `words`, which has one for each frame of the run, after every packet.
+fn play_on_bad_network(setup: Setup, words: [Text], seed: u32) {
   var stream = Stream.new(setup, at(0)), panel = Panel.new(setup.welcome(1), setup.slot_count)
   var down = BadNetwork<ToPanel> { rng: random.stream(seed, 1) }
   var up = BadNetwork<Report> { rng: random.stream(seed, 2) }
@@ -122,6 +135,27 @@ test "on a bad network, the panel shows every frame and never a wrong tile" (see
   }
 
   expect seen == words
+}
+
+test "on a bad network, the panel shows every frame and never a wrong tile" (seed: u32) {
+  var rng = random.new(seed)
+  words = drawn_words(edit rng, 30)
+  show = lettered(words.join(" "))
+  setup = Setup.new(show, Run.new(show).slots_needed() + rng.below(3), lan, 50)
+  play_on_bad_network(setup, words, seed)
+}
+
+test "packets that come laps late never change the picture" (seed: u32) {
+  var rng = random.new(seed)
+  words = drawn_words(edit rng, 6)
+  show = lettered(words.join(" "), lap: animation.Lap { start: 1, end: 5 })
+  setup = Setup.new(show, Run.new(show, 7).slots_needed(), lan, 50, 7)
+  lap = "{words[1..5].join(" ")} "
+  play_on_bad_network(
+    setup,
+    "{words[0]} {lap.repeat(7)}{words[5]}".words().map(word => copy word),
+    seed,
+  )
 }
 
 test "no stretch of time carries more than the link allows, repeats included" {

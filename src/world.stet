@@ -28,7 +28,8 @@ spec fn slots_agree(books: Ledger, panel: Panel) -> Bool {
     panel.slots[at].version <= slot.version
       and (if slot.is_confirmed { panel.slots[at].version == slot.version })
       and if panel.slots[at].version == slot.version and slot.tile is some(tile) {
-        tile < books.show.tiles.size and panel.slots[at].pixels == books.show.tiles[tile]
+        tile < books.show.animation.tiles.size
+          and panel.slots[at].pixels == books.show.animation.tiles[tile]
       }
   }
 }
@@ -74,14 +75,15 @@ pub fn World.panel_advances(edit self, now: MonotonicTime) { _ = @panel.advance(
 
 pub fn World.panel_reports(edit self) { @reports.push(Report { shown: @panel.shown }) }
 
-// After any steps at all, each cell shows exactly the tile that the animation has there.
+// After any steps at all, each cell shows exactly the tile that the run has there, written out.
+// The network still has every packet of the earlier laps, so this covers those too.
 pub fn World.picture(self) -> List<Pixels> {
   spec show = @stream.ledger.show
   claim if @panel.on_screen is some(layout) {
     layout.number + 1 == @panel.shown
       and result.size == show.frames[layout.number].cells.size
       and every cell, position in show.frames[layout.number].cells {
-        result[cell] == show.tiles[show.frames[layout.number].tiles[position]]
+        result[cell] == show.animation.tiles[show.frames[layout.number].tiles[position]]
       }
   }
 
