@@ -1,4 +1,5 @@
 // Tells staff which passages would outrun the link, by rehearsing the whole run.
+import ./laps { Run }
 import ./rehearsal { Rehearsal, Timing }
 import ./setup { Setup }
 import ./wire { Fps }
@@ -142,33 +143,84 @@ fn clock_text(time: Duration) -> Text {
 }
 
 // This rounds up, so that no delay is shown as zero.
-fn delay_text(delay: Duration) -> Text { "{delay.round_up(1ms).ms().with_commas()} ms" }
+fn printed_ms(delay: Duration) -> Int { delay.round_up(1ms).ms() }
 
-fn Passage.line(self) -> Text {
+fn delay_text(delay: Duration) -> Text { "{printed_ms(delay).with_commas()} ms" }
+
+// The frames are the file's, so that staff can find them, and the times are the run's.
+fn Passage.line(self, show: Run) -> Text {
+  first = show.file_number(@first_frame)
+  last = show.file_number(@last_frame)
   if @late_frames == 1 {
-    return "frame {@first_frame} at {clock_text(@starts_at)}: late by {delay_text(@delay)}"
+    return "frame {first} at {clock_text(@starts_at)}: late by {delay_text(@delay)}"
   }
 
-  "frames {@first_frame} to {@last_frame} at {clock_text(@starts_at)} to {clock_text(@ends_at)}: "
+  "frames {first} to {last} at {clock_text(@starts_at)} to {clock_text(@ends_at)}: "
     + "{@late_frames} late, by {delay_text(@delay)} in all"
 }
 
+// Where a passage is in the file. Those with the same place are alike, and share a line.
+data Place { first_frame: Size, last_frame: Size, seams_crossed: Int }
+
+fn Passage.place(self, show: Run) -> Place {
+  Place {
+    first_frame: show.file_number(@first_frame),
+    last_frame: show.file_number(@last_frame),
+    seams_crossed: show.seams_before(@last_frame) - show.seams_before(@first_frame),
+  }
+}
+
+// The passages that share a line: how many there are, and the one that it describes.
+data Group { count: Size, worst: Passage }
+
+fn Group.of(alike: [Passage]) -> Group {
+  worst = alike.max_by(passage => printed_ms(passage.delay)) else panic("no group is empty")
+  Group { count: alike.size, worst }
+}
+
+// The groups are in the order of their earliest passages.
+fn find_groups(passages: [Passage], show: Run) -> List<Group> {
+  passages.group_by(passage => passage.place(show)).map((_, alike) => Group.of(alike))
+}
+
+fn Group.line(self, show: Run) -> Text {
+  first = show.seams_before(@worst.first_frame) + 1
+  last = show.seams_before(@worst.last_frame) + 1
+  span = if first == last { "lap {first}" } else { "laps {first} to {last}" }
+  others = if @count == 1 { "" } else { ", and {(@count - 1).with_commas()} more like it" }
+  "{@worst.line(show)} ({span}{others})"
+}
+
 pub fn Forecast.lines(self, setup: Setup) -> List<Text> {
-  // The third line is the verdict, and each passage has a line after it.
-  claim result.size == 3 + @passages.size
-  claim (result[2] == "Every frame is on time.") == @passages.is_empty()
-  claim every i, passage in @passages { result[3 + i] == "  {passage.line()}" }
+  // The third line is the verdict. Each passage has a line after it, or with several laps, each
+  // group of them has.
+  claim result.size >= 3 and (result[2] == "Every frame is on time.") == @passages.is_empty()
+  claim if setup.show.lap_count == 1 {
+    result.size == 3 + @passages.size
+      and every i, passage in @passages { result[3 + i] == "  {passage.line(setup.show)}" }
+  } else {
+    groups = find_groups(@passages, setup.show)
+    result.size == 3 + groups.size
+      and every i, group in groups { result[3 + i] == "  {group.line(setup.show)}" }
+  }
 
   show = setup.show
+  frames = show.animation.frames.size.with_noun("frame", "frames")
+  tiles = show.animation.tiles.size.with_noun("tile", "tiles")
+  in_laps = if show.lap_count == 1 { "" } else { " in {show.lap_count.with_commas()} laps" }
   verdict = match @passages.size {
     0 => "Every frame is on time."
     else => "{@passages.size.with_noun("passage", "passages")} would outrun the link:"
   }
 
   summary: List<Text> = [
-    "{show.animation.frames.size.with_noun("frame", "frames")} and {show.animation.tiles.size.with_noun("tile", "tiles")}, lasting {clock_text(@length)} at {setup.fps} fps.",
+    "{frames} and {tiles}{in_laps}, lasting {clock_text(@length)} at {setup.fps} fps.",
     "It needs {show.slots_needed()} of the {setup.slot_count} slots, makes {@load_count.with_noun("load", "loads")}, and starts after {delay_text(@warm_up)}.",
     verdict,
   ]
-  summary + @passages.map(passage => "  {passage.line()}")
+  if show.lap_count == 1 {
+    return summary + @passages.map(passage => "  {passage.line(show)}")
+  }
+
+  summary + find_groups(@passages, show).map(group => "  {group.line(show)}")
 }
