@@ -23,6 +23,22 @@ milliseconds, so a frame can be a few milliseconds later than forecast, and a pa
 packets change places. The suggested speed leaves nothing spare for that. Nor does the forecast count
 the server's own work, which one core does for all the panels, so try a wall of hundreds beforehand.
 
+To repeat a pattern without a break, give `check` and `serve` either `--laps N` or `--for TIME`, such as
+`90s` or `10h`. A time plays the fewest whole laps with which the run, opening and closing included,
+lasts that long. A run of several laps can have at most 10,000,000 beats, and its lap's last frame and
+first frame have to fit in the slots together. The forecast covers every lap:
+
+    $ tmp/main check examples/illusions.tiles --slots 12 --fps 20 --link 19200 --for 10h
+    33 frames and 25 tiles in 3,871 laps, lasting 600:00.300 at 20 fps.
+    It needs 6 of the 12 slots, makes 96,775 loads, and starts after 1,156 ms.
+    3,871 passages would outrun the link:
+      frames 19 to 20 at 0:07.000 to 0:07.100: 2 late, by 110 ms in all (lap 1, and 3,870 more like it)
+    It would keep time at 17 fps.
+
+A line has the file's frame numbers and the run's times. Passages that begin at the same frame of the
+file, end at the same frame and cross as many seams share a line, which describes the one with the
+greatest delay, or the earliest of those. Lines come in the order of their earliest passages.
+
 Serve it, and in another terminal, watch it on a stand-in for a panel:
 
     tmp/main serve examples/illusions.tiles --listen 127.0.0.1:7070 --slots 12 --fps 17 --link 19200

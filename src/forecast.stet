@@ -117,9 +117,9 @@ pub fn Forecast.of(setup: Setup) -> Forecast {
   Forecast { warm_up, length, load_count, passages: find_passages(frames) }
 }
 
-fn keeps_time_at(take setup: Setup, fps: Fps) -> Bool {
-  setup.fps = fps
-  var trial = Rehearsal.new(setup)
+fn keeps_time_at(setup: Setup, fps: Fps) -> Bool {
+  slower = setup.at_speed(fps) catch _ { panic("a lower speed takes no more laps") }
+  var trial = Rehearsal.new(slower)
   while trial.next_frame() is some(change) {
     if change.late_by > 0s { return false }
   }

@@ -47,7 +47,7 @@ test "a frame that's late by a few microseconds is reported, and one that just m
     each((4220us, "Every frame is on time.", 8), (4222us, "  frame 2 at 0:00.250: late by 1 ms", 7))
   var setup = Setup.new(lettered("a b c", 20), 2, Link { speed: 100_000, round_trip }, 8)
   expect Forecast.of(setup).lines(setup).last() == verdict
-  setup.fps = 30
+  setup = setup.at_speed(30)
   expect slower_speed(setup) == fps
 }
 
@@ -59,9 +59,17 @@ test "the forecast passes at the suggested speed, and not at the next one up" (s
   var setup = Setup.new(show, Run.new(show).slots_needed() + rng.below(3), line, 1000)
   suggested = slower_speed(setup) else 0
   for fps in max(suggested, 1)..=suggested + 1 {
-    setup.fps = fps
+    setup = setup.at_speed(fps)
     expect Forecast.of(setup).passages.is_empty() == (fps == suggested)
   }
+}
+
+// One lap of this keeps time at 10 fps, and two don't above 7 fps.
+test "with a time, each speed that's tried has the laps that it would take" {
+  (length, fps) = each((laps.Length.laps(2), 7), (:at_least(1400ms), 10), (:at_least(1401ms), 9))
+  show = lettered("a {"b ".repeat(12)}c", 20)
+  expect slower_speed(Setup.new(show, 2, Link { speed: 100_000, round_trip: 10ms }, 30, length))
+    == fps
 }
 
 test "the suggested speed is the fastest that leaves time for each load" {
@@ -78,7 +86,7 @@ test "no speed is suggested if even the slowest is too fast" {
 // lap has the file's frames 1 to 10, and frame 11 is the closing. Each lasts for a second.
 fn lines_for(passages: [(Size, Size, Duration)]) -> List<Text> {
   show = lettered("a ".repeat(12), lap: Lap { start: 1, end: 11 })
-  setup = Setup.new(show, 1, Link { speed: 9600, round_trip: 0s }, 1, 2000)
+  setup = Setup.new(show, 1, Link { speed: 9600, round_trip: 0s }, 1, :laps(2000))
   found = passages.map(((first_frame, last_frame, delay)) => Passage {
     first_frame,
     last_frame,
@@ -142,7 +150,7 @@ test "a later lap can be late where the first isn't" {
     (2, "  frames 0 to 1 at 0:01.400 to 0:01.500: 2 late, by 79 ms in all (lap 2)"),
   )
   show = lettered("a {"b ".repeat(12)}c", 20)
-  setup = Setup.new(show, 2, Link { speed: 100_000, round_trip: 10ms }, 10, lap_count)
+  setup = Setup.new(show, 2, Link { speed: 100_000, round_trip: 10ms }, 10, :laps(lap_count))
   expect Forecast.of(setup).lines(setup)[1 + lap_count] == last_line
 }
 

@@ -1,10 +1,14 @@
 // A run: an animation's opening, its lap some number of times, and its closing. Its frames are
 // numbered as if they were written out in one long file, but only the animation's own are stored.
 import ./animation { Animation, Frame, Lap, TileId }
+import ./wire { Fps }
 
 const max_beats = 10_000_000  // for a run of several laps
 
 pub type LapCount = Int where it >= 1
+
+// How long staff ask a run to be.
+pub type Length = laps(LapCount) | at_least(Duration)
 
 pub type Run {
   pub readonly animation: Frozen<Animation>,
@@ -44,6 +48,28 @@ TooManyBeats is Shown {
 }
 
 fn beats_in(frames: [Frame]) -> Int { frames.sum(frame => Int(frame.beats)) }
+
+// For a time, returns the fewest whole laps with which the run lasts that long.
+pub fn Length.lap_count(self, show: Animation, fps: Fps) -> LapCount {
+  claim match self {
+    :laps(count) => result == count
+    :at_least(time) => lasts(run_beats(show, result), fps, time)
+      and every fewer in 1..result { not lasts(run_beats(show, fewer), fps, time) }
+  }
+
+  match self {
+    :laps(count) => count
+    :at_least(time) => {
+      missing_beats =
+        Int((i128(time.micros()) * fps + 999_999).floor_div(1_000_000)) - beats_in(show.frames)
+      1 + max(missing_beats, 0).ceil_div(beats_in(show.frames[show.lap.start..show.lap.end]))
+    }
+  }
+}
+
+spec fn lasts(beats: Int, fps: Int, time: Duration) -> Bool {
+  beats * 1_000_000 >= time.micros() * fps
+}
 
 pub fn Run.new(show: Frozen<Animation>, lap_count: LapCount = 1) -> Run fails TooManyBeats {
   claim succeeds == is_short_enough(show, lap_count)

@@ -47,3 +47,18 @@ test "the fullest frame is the first in the long file that needs the most slots"
 
   expect run.slots_needed() == needs.max() and run.fullest_frame() == needs.find(run.slots_needed())
 }
+
+test "a time takes the fewest whole laps that last that long, opening and closing included" {
+  (time, fps, count) = each(
+    (1us, 5, 1),
+    (800ms, 5, 1),
+    (800_001us, 5, 2),
+    (1200ms, 5, 2),
+    (1300ms, 5, 3),
+    (1_333_333us, 3, 1),
+    (1_333_334us, 3, 2),
+    (1_000_000_000_000s, 1000, 499_999_999_999_999),
+  )
+  show = lettered("a b c d", lap: Lap { start: 1, end: 3 })
+  expect Length.at_least(time).lap_count(show, fps) == count
+}

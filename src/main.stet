@@ -6,6 +6,7 @@ import settings
 import tasks
 import ./client
 import ./forecast { Forecast }
+import ./laps { LapCount, Length }
 import ./link { Link }
 import ./panel
 import ./screen
@@ -25,7 +26,11 @@ data Playback {
   fps: wire.Fps,                      // frames a second
   link: link.BitsPerSecond,           // each panel's link, in bits a second
   round_trip: link.RoundTrip = 10ms,  // the link's delay, there and back
-}
+  laps: LapCount?,                    // how many laps to play, if not one
+  time: PlayTime?,                    // play whole laps for at least this long, such as 90s or 10h
+} where laps is none or time is none, "give --laps or --for, and not both"
+
+type PlayTime = Duration where it > 0s
 
 data Listen {
   listen: net.Address,  // the UDP address that panels call
@@ -39,7 +44,11 @@ data Controller {
 Command is cli.Cli
 Controller is cli.Cli
 Listen is cli.Cli
-Playback is cli.Cli
+Playback is cli.Cli { laps as "--laps N", time as "--for TIME" }
+
+fn Playback.length(self) -> Length {
+  if @time is some(time) { :at_least(time) } else { :laps(@laps else 1) }
+}
 
 fn load_setup(path: Path, playback: Playback) -> Setup {
   show = Frozen.of(source.parse(io.read_text(path)))
@@ -48,6 +57,7 @@ fn load_setup(path: Path, playback: Playback) -> Setup {
     playback.slots,
     Link { speed: playback.link, round_trip: playback.round_trip },
     playback.fps,
+    playback.length(),
   )
 }
 

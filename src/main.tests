@@ -15,11 +15,45 @@ fn colors_file() -> Text {
 
 const illusions: [u8] = embed "../examples/illusions.tiles"
 
+// The same, with `loop` before frame 9 and `end` after frame 31.
+fn looped_illusions() -> Text {
+  var text = "", number = 0
+  for line in illusions.utf8_lossy().lines() {
+    if line.starts_with("frame") {
+      if number == 9 { text.add("loop\n") }
+      if number == 32 { text.add("end\n") }
+      number += 1
+    }
+
+    text.add("{line}\n")
+  }
+
+  text
+}
+
+// Takes `loop`, `end` or a frame's two cells for each block. The first is on line 15.
+fn letters_file(blocks: [Str]) -> Text {
+  var text = "tile-size 1 1\ngrid 2 1\n"
+  for name in ["a", "b", "c", "d"] {
+    text.add("color {name} {name.repeat(6)}\ntile {name}\n{name}\n")
+  }
+
+  text + blocks.map(block => if block.has(' ') { "frame\n{block}\n" } else { "{block}\n" }).join("")
+}
+
+fn with_letters(blocks: [Str], scenario: fn()) {
+  letters = letters_file(blocks)
+  files: [(Str, [u8])] = [("letters", letters)]
+  scenarios.run(main, autostart: false, files: files, scenario)
+}
+
 fn with_files(scenario: fn()) {
   colors = colors_file()
+  looped = looped_illusions()
   files: [(Str, [u8])] = [
     ("colors", colors),
     ("illusions", illusions),
+    ("looped", looped),
     ("broken", "tile-size 1 1\ngrid 1"),
   ]
   scenarios.run(main, autostart: false, files: files, scenario)
@@ -203,5 +237,115 @@ test "over a slow link, the frames that are late are just those that were foreca
       expected = rehearsed[number].late_by.round_up(1ms)
       expect (delay_ms > 0) == (expected > 0s) and (1ms * delay_ms - expected).abs() <= slack
     }
+  })
+}
+
+const example_options = "--slots 12 --link 19200"
+const letters_options = "--fps 5 --link 1000000"
+
+test "a time gives the fewest laps that fill it" {
+  (time, count) = each(("27900ms", 3), ("27901ms", 4))
+  with_files(() => {
+    expect run_command("check illusions {example_options} --fps 20 --for {time}").stdout
+      .starts_with("33 frames and 25 tiles in {count} laps, lasting ")
+  })
+}
+
+test "the forecast of one lap says nothing of laps" {
+  command = "check {each("illusions", "looped")} {example_options} --fps 20"
+  with_files(() => {
+    expect run_command("{command}{each("", " --laps 1", " --for 1s")}") == CommandResult {
+      exit_code: 1,
+      stdout: """
+        33 frames and 25 tiles, lasting 0:09.300 at 20 fps.
+        It needs 6 of the 12 slots, makes 25 loads, and starts after 1,156 ms.
+        1 passage would outrun the link:
+          frames 19 to 20 at 0:07.000 to 0:07.100: 2 late, by 63 ms in all
+        It would keep time at 17 fps.
+
+        """,
+    }
+  })
+}
+
+test "laps that are late in the same way share a line" {
+  with_files(() => {
+    expect run_command("check looped {example_options} --fps 20 --laps 4") == CommandResult {
+      exit_code: 1,
+      stdout: """
+        33 frames and 25 tiles in 4 laps, lasting 0:15.000 at 20 fps.
+        It needs 6 of the 12 slots, makes 59 loads, and starts after 1,156 ms.
+        4 passages would outrun the link:
+          frames 19 to 20 at 0:07.000 to 0:07.100: 2 late, by 110 ms in all (lap 1)
+          frames 11 to 20 at 0:08.400 to 0:09.000: 8 late, by 278 ms in all (lap 2, and 2 more like it)
+        It would keep time at 13 fps.
+
+        """,
+    }
+  })
+}
+
+test "a passage may cross seams" {
+  with_files(() => {
+    expect run_command("check looped {example_options} --fps 30 --laps 4").stdout.lines()[2..4] == [
+      "1 passage would outrun the link:",
+      "  frames 18 to 32 at 0:04.600 to 0:09.333: 84 late, by 2,595 ms in all (laps 1 to 4)",
+    ]
+  })
+}
+
+test "a seam needs its slots only if there are several laps" {
+  with_letters(["a b", "b c", "c d"], () => {
+    expect run_command("check letters {letters_options} --slots 3").exit_code == 0
+    for command in ["check letters", "serve letters --listen 127.0.0.1:8090"] {
+      expect run_command("{command} {letters_options} --slots 3 --laps 2") == CommandResult {
+        exit_code: 2,
+        stderr: "tiles: it takes 4 slots to put frame 0 on screen, counting those of any frame before it\n",
+      }
+    }
+
+    result = run_command("check letters {letters_options} --slots 4 --laps 1000")
+    expect result.exit_code == 0
+      and result.stdout.contains("It needs 4 of the 4 slots, makes 4 loads,")
+  })
+}
+
+test "zero laps or time, both options, or too many beats is a mistake" {
+  command = each("check illusions", "serve illusions --listen 127.0.0.1:8090")
+  length = each(
+    "--laps 0",
+    "--laps -1",
+    "--for 0s",
+    "--for -1s",
+    "--laps 2 --for 1m",
+    "--laps 1 --for 1s",
+    "--laps 53764",
+    "--laps 9223372036854775807",
+    "--for 300000000h",
+  )
+  with_files(() => {
+    result = run_command("{command} {example_options} --fps 20 {length}")
+    expect result.exit_code == 2 and result.stdout == ""
+  })
+}
+
+test "a misplaced `loop` or `end` is refused with its line's number" {
+  (blocks, message) = each(
+    ("loop,a a,loop,b b", "line 18: there's already a `loop` above"),
+    ("a a,end", "line 17: this `end` has no `loop` above it"),
+    ("a a,loop,end", "line 18: the lap has no frames"),
+    ("a a,loop", "line 17: the lap has no frames"),
+  )
+  with_letters(blocks.split(',').list(), () => {
+    expect run_command("check letters {letters_options} --slots 2")
+      == CommandResult { exit_code: 2, stderr: "tiles: {message}\n" }
+  })
+}
+
+test "with `loop` and no `end`, the lap runs to the last frame" {
+  with_letters(["a a", "loop", "b b", "c c"], () => {
+    result = run_command("check letters {letters_options} --slots 2 --laps 3")
+    expect result.exit_code == 0
+      and result.stdout.starts_with("3 frames and 4 tiles in 3 laps, lasting 0:01.400 at 5 fps.\n")
   })
 }

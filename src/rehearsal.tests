@@ -45,7 +45,7 @@ test "a run of laps has the long file's warm-up, length, loads and late frames" 
   slots = Run.new(long).slots_needed() + rng.below(4)
   line = Link { speed: 9600 << rng.below(7), round_trip: 1ms * rng.below(100) }
   fps = rng.between(1, 100)
-  expect play(Setup.new(show, slots, line, fps, lap_count))
+  expect play(Setup.new(show, slots, line, fps, :laps(lap_count)))
     == play(Setup.new(long, slots, line, fps))
 }
 
@@ -119,7 +119,7 @@ test "with a third of its speed to spare, an animation gets over any hold-up" (
   held_frames: HeldFrames,
 ) {
   var setup = drawn_setup(seed)
-  setup.fps = wire.Fps.of((forecast.slower_speed(setup) else 0) * 2 / 3) else return
+  setup = setup.at_speed(wire.Fps.of((forecast.slower_speed(setup) else 0) * 2 / 3) else return)
   length = 1s * Int(held_frames) / setup.fps
   found = delays_with_hold_up(setup, 10, way, length)
   expect total(found[100..]) == 0s

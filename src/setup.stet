@@ -1,7 +1,7 @@
 // An animation together with the panels, link and speed that it's to be played on, and for how
 // long.
 import ./animation { Animation }
-import ./laps { LapCount, Run }
+import ./laps { Length, Run }
 import ./link { Link }
 import ./panel { SlotCount }
 import ./wire { Fps, Welcome }
@@ -10,9 +10,11 @@ pub type Setup {
   pub readonly show: Run,
   pub readonly slot_count: SlotCount,
   pub readonly link: Link,
-  pub fps: Fps,
+  pub readonly fps: Fps,
+  pub readonly length: Length,
 }
   claim animation.fits(@show.frames, @slot_count)
+  claim @show.lap_count == @length.lap_count(@show.animation, @fps)
 
 // `frame` is a number in the file.
 pub data TooFewSlots { frame: Size, needed: Int }
@@ -29,20 +31,27 @@ pub fn Setup.new(
   slot_count: SlotCount,
   link: Link,
   fps: Fps,
-  lap_count: LapCount = 1,
+  length: Length = :laps(1),
 ) -> Setup {
+  spec lap_count = length.lap_count(pattern, fps)
   claim succeeds
     == (laps.is_short_enough(pattern, lap_count)
       and animation.fits(laps.written_out(pattern.frames, pattern.lap, lap_count), slot_count))
 
-  show = Run.new(pattern, lap_count)
+  show = Run.new(pattern, length.lap_count(pattern, fps))
   fullest = show.fullest_frame()
   needed = show.slots_needed_for(fullest)
   if needed > slot_count {
     fail TooFewSlots { frame: show.file_number(fullest), needed }
   }
 
-  Setup { show, slot_count, link, fps }
+  Setup { show, slot_count, link, fps, length }
+}
+
+// At another speed, the same time may take another number of laps.
+pub fn Setup.at_speed(self, fps: Fps) -> Setup {
+  if @length.lap_count(@show.animation, fps) == @show.lap_count { return Setup { ..self, fps } }
+  Setup.new(@show.animation, @slot_count, @link, fps, @length)
 }
 
 pub fn Setup.welcome(self, stream: u64) -> Welcome {

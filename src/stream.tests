@@ -71,13 +71,16 @@ test "an animation is refused if two neighboring frames don't fit together" {
 
 test "with several laps, a lap's last frame and its first have to fit together too" {
   show = lettered("aa ab bc cd dd", lap: animation.Lap { start: 1, end: 4 })
-  expect Setup.new(show, 3, lan, 10, 1).show.slots_needed() == 3
-  expect Setup.new(show, 3, lan, 10, each(2, 1000)) fails setup.TooFewSlots { frame: 1, needed: 4 }
+  expect Setup.new(show, 3, lan, 10, :laps(1)).show.slots_needed() == 3
+  expect Setup.new(show, 3, lan, 10, :laps(each(2, 1000))) fails setup.TooFewSlots {
+    frame: 1,
+    needed: 4,
+  }
 }
 
 test "a refusal gives the file's number for a frame of the closing" {
   show = lettered("aa ab cd", lap: animation.Lap { start: 0, end: 2 })
-  expect Setup.new(show, 3, lan, 10, 7) fails setup.TooFewSlots { frame: 2, needed: 4 }
+  expect Setup.new(show, 3, lan, 10, :laps(7)) fails setup.TooFewSlots { frame: 2, needed: 4 }
 }
 
 // Loses a third of the packets, and delivers the rest up to three times. Most copies take a few
@@ -149,7 +152,7 @@ test "packets that come laps late never change the picture" (seed: u32) {
   var rng = random.new(seed)
   words = drawn_words(edit rng, 6)
   show = lettered(words.join(" "), lap: animation.Lap { start: 1, end: 5 })
-  setup = Setup.new(show, Run.new(show, 7).slots_needed(), lan, 50, 7)
+  setup = Setup.new(show, Run.new(show, 7).slots_needed(), lan, 50, :laps(7))
   lap = "{words[1..5].join(" ")} "
   play_on_bad_network(
     setup,
