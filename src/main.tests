@@ -1,6 +1,8 @@
 // These tests run the real main on a simulated disk, network and clock.
 import tasks
-import server/scenarios { CommandResult, HostProcess, run_command, start_command, wait }
+import server/scenarios {
+  CommandResult, HostProcess, run_command, start_command, udp_connect_to, wait, write_bytes,
+}
 import ./rehearsal
 import ./relay
 
@@ -347,5 +349,55 @@ test "with `loop` and no `end`, the lap runs to the last frame" {
     result = run_command("check letters {letters_options} --slots 2 --laps 3")
     expect result.exit_code == 0
       and result.stdout.starts_with("3 frames and 4 tiles in 3 laps, lasting 0:01.400 at 5 fps.\n")
+  })
+}
+
+const short_run: [Str] = ["a a", "loop", "b b", "c c", "end", "d d"]
+
+fn serve_short_run(time: Str) -> HostProcess {
+  start_command("serve letters --listen 127.0.0.1:8090 {letters_options} --slots 2 --for {time}")
+}
+
+// These are the checksums of a, b, c, b, c, b, c and d, worked out with zlib.
+const short_run_frames = """
+  frame 0 a7002b5e
+  frame 1 fe22be0d
+  frame 2 aabe52f5
+  frame 3 fe22be0d
+  frame 4 aabe52f5
+  frame 5 fe22be0d
+  frame 6 aabe52f5
+  frame 7 f39cc7a6
+
+  """
+
+test "serve forecasts the laps, and its welcome counts the whole run's frames" {
+  (time, first_line, frame_count) = each(
+    ("1300ms", "4 frames and 4 tiles in 3 laps, lasting 0:01.600 at 5 fps.", u32(8)),
+    ("1200ms", "4 frames and 4 tiles in 2 laps, lasting 0:01.200 at 5 fps.", 6),
+  )
+  with_letters(short_run, () => {
+    serving = serve_short_run(time)
+    wait(1s)
+    expect serving.stdout().lines()[0] == first_line
+    udp_connect_to("panel", 8090)
+    answer = write_bytes("panel", wire.encode_to_server(1, :hello(2)), 100ms).bytes()
+    expect wire.decode_to_panel(answer)?.message is some(:welcome(welcome))
+      and welcome.frame_count == frame_count
+  })
+}
+
+test "panels that join in different laps each show the whole run, on time" {
+  with_letters(short_run, () => {
+    _ = serve_short_run("1300ms")
+    wait(1s)
+    results = simulate(only: [], () => {
+      tasks.map_index(3, i => {
+        wait(500ms * i)
+        run_command(panel_command)
+      })
+    })
+
+    for result in results { expect result == CommandResult { stdout: short_run_frames } }
   })
 }

@@ -161,6 +161,50 @@ test "packets that come laps late never change the picture" (seed: u32) {
   )
 }
 
+test "a copy of each load and layout that comes a lap later changes nothing" {
+  setup = Setup.new(lettered("aa bb cc"), 2, lan, 5, :laps(3))
+  var stream = Stream.new(setup, at(0)), panel = Panel.new(setup.welcome(1), 2)
+  var down = List<(Int, ToPanel)>(), seen = List<Text>()
+  for ms in 0..3000 {
+    while stream.next_message(at(ms)) is some(message) {
+      down.push((ms, message))
+      if message is :load(_) | :layout(_) { down.push((ms + 600, message)) }
+    }
+
+    for (due, message) in down {
+      if due != ms { continue }
+      if panel.receive(message, at(ms)) is some(report) { stream.receive(report) }
+      seen.push(letters(panel.picture()))
+    }
+
+    if panel.advance(at(ms)) is some(change) {
+      expect change.late_by == 0s
+      stream.receive(Report { shown: panel.shown })
+      seen.push(letters(panel.picture()))
+    }
+  }
+
+  seen.dedup()
+  expect seen == ["", "aa", "bb", "cc", "aa", "bb", "cc", "aa", "bb", "cc"] and stream.is_finished()
+}
+
+test "a stream that's restarted in a later lap begins with the opening" {
+  show = lettered("a b c", lap: animation.Lap { start: 1, end: 3 })
+  setup = Setup.new(show, 3, lan, 10, :laps(9))
+  var stream = Stream.new(setup, at(0))
+  expect stream.sends(0, 10) == "a b c"
+  for slot in 0..3 {
+    stream.receive(Report { shown: 0, receipt: :load(u8(slot), 1) })
+  }
+
+  expect stream.sends(10, 20) == "0 1 2 3 4 5 6 7"
+  stream.receive(Report { shown: 6 })
+  stream.restart(setup, at(20))
+  expect stream.sends(20, 30) == "a b c"
+  stream.receive(Report { shown: 0, receipt: :load(0, 1) })
+  expect stream.sends(30, 40) == "0"
+}
+
 test "no stretch of time carries more than the link allows, repeats included" {
   slow = Link { speed: 9600, round_trip: 0s }
   var stream = Stream.new(Setup.new(lettered("abcd efgh", tile_side: 4), 8, slow, 10), at(0))

@@ -2,14 +2,18 @@
 """Plays an animation from the built server to several controllers at once, over real sockets.
 
 The controllers are written from PROTOCOL.md alone. Each loses, repeats and delays packets in both
-directions, and checks its picture against the animation after every packet.
+directions, and checks its picture against the animation after every packet. Ten of its frames are
+played ten times, so that some packets come several laps late.
 """
 import heapq, itertools, os, random, select, socket, struct, subprocess, time
 
-SLOTS, CELLS, FRAMES, PANELS = 12, 6, 150, 8
+SLOTS, CELLS, PANELS = 12, 6, 8
+LOOP, END, LAPS = 70, 80, 10
 ADDRESS = ("127.0.0.1", int(os.environ["PORT"]))
 rng = random.Random(1)
-frames = [[rng.randrange(26) for _ in range(CELLS)] for _ in range(FRAMES)]
+in_file = [[rng.randrange(26) for _ in range(CELLS)] for _ in range(150)]
+frames = in_file[:LOOP] + in_file[LOOP:END] * LAPS + in_file[END:]
+FRAMES = len(frames)
 later, order = [], itertools.count()
 
 
@@ -18,7 +22,8 @@ def write_animation():
         out.write(f"tile-size 1 1\ngrid {CELLS} 1\n")
         for tile in range(26):
             out.write(f"color {chr(97 + tile)} {tile:02x}0102\ntile t{tile}\n{chr(97 + tile)}\n")
-        for frame in frames:
+        for number, frame in enumerate(in_file):
+            out.write({LOOP: "loop\n", END: "end\n"}.get(number, ""))
             out.write("frame\n" + " ".join(f"t{tile}" for tile in frame) + "\n")
 
 
@@ -108,7 +113,9 @@ def play():
 write_animation()
 options = f"--listen 127.0.0.1:{ADDRESS[1]} --slots {SLOTS} --fps 100 --link 1000000 --round-trip 4ms"
 server = subprocess.Popen(
-    [os.environ["PROGRAM"], "serve", "show.tiles", *options.split()], stdout=subprocess.PIPE, text=True
+    [os.environ["PROGRAM"], "serve", "show.tiles", "--laps", str(LAPS), *options.split()],
+    stdout=subprocess.PIPE,
+    text=True,
 )
 try:
     assert any(line.startswith("listening") for line in server.stdout), "the server didn't start"
