@@ -104,8 +104,9 @@ pub fn Run.frame(self, number: Size) -> read Frame {
   @animation.frames[@file_number(number)]
 }
 
-// Looks through the rest of this lap, then the next lap if there is one, and then the closing.
-pub fn Run.next_use(self, tile: TileId, start: Size) -> Size {
+// Looks through the rest of this lap, then the next lap if there is one, and then the closing. The
+// planner spends most of its time here, and is a tenth slower if this isn't inline.
+pub inline fn Run.next_use(self, tile: TileId, start: Size) -> Size {
   claim result == animation.first_use(@frames, tile, start)
 
   lap = @animation.lap
