@@ -20,6 +20,7 @@ pub type Run {
 }
   claim @frames == written_out(@animation.frames, @animation.lap, @lap_count)
   claim @frame_count == @frames.size
+  claim @frame_count == @animation.frames.size + (@lap_count - 1) * @animation.lap.size()
 
 pub spec fn written_out(frames: [Frame], lap: Lap, lap_count: Int) -> [Frame] {
   if lap.end > frames.size { return [] }
@@ -27,13 +28,17 @@ pub spec fn written_out(frames: [Frame], lap: Lap, lap_count: Int) -> [Frame] {
 }
 
 pub spec fn repeated(frames: [Frame], count: Int) -> [Frame] {
+  claim result.size == max(count, 0) * frames.size
+
   if count <= 0 { [] } else { repeated(frames, count - 1) + frames }
 }
 
 // The beats of the opening, every lap and the closing.
 pub spec fn run_beats(show: Animation, lap_count: Int) -> Int {
-  written_out(show.frames, show.lap, lap_count).sum(frame => Int(frame.beats))
+  beats_of(written_out(show.frames, show.lap, lap_count))
 }
+
+spec fn beats_of(frames: [Frame]) -> Int { frames.sum(frame => Int(frame.beats)) }
 
 pub spec fn is_short_enough(show: Animation, lap_count: Int) -> Bool {
   lap_count == 1 or run_beats(show, lap_count) <= 10_000_000
@@ -57,6 +62,13 @@ pub fn Length.lap_count(self, show: Animation, fps: Fps) -> LapCount {
       and every fewer in 1..result { not lasts(run_beats(show, fewer), fps, time) }
   }
 
+  prove every count: LapCount {
+    run_beats(show, count)
+      == beats_of(show.frames) + (count - 1) * beats_of(show.frames[show.lap.start..show.lap.end])
+  } by {
+    beats_add_up(show, count)
+  }
+
   match self {
     :laps(count) => count
     :at_least(time) => {
@@ -75,6 +87,7 @@ pub fn Run.new(show: Frozen<Animation>, lap_count: LapCount = 1) -> Run fails To
   claim succeeds == is_short_enough(show, lap_count)
   claim if succeeds { result.animation == show and result.lap_count == lap_count }
 
+  proof beats_add_up(show, lap_count)
   lap = show.lap
   repeated_beats = i128(lap_count - 1) * beats_in(show.frames[lap.start..lap.end])
   if lap_count > 1 and repeated_beats + beats_in(show.frames) > max_beats { fail TooManyBeats {} }
@@ -87,14 +100,33 @@ pub fn Run.new(show: Frozen<Animation>, lap_count: LapCount = 1) -> Run fails To
   }
 }
 
-// The opening is part of the first lap, and the closing is part of the last.
+// Whether a frame of the file is played after just this many seams. The opening is part of the
+// first lap, and the closing is part of the last.
+pub spec fn Run.plays(self, in_file: Int, seams: Int) -> Bool {
+  0 <= seams < @lap_count
+    and in_file >= (if seams == 0 { 0 } else { @animation.lap.start })
+    and (in_file < @animation.lap.end or seams == @lap_count - 1)
+}
+
 pub fn Run.seams_before(self, number: Size) -> Size {
+  claim never panics
+  claim @plays(number - result * @animation.lap.size(), result)
+
   lap = @animation.lap
   if number < lap.end { 0 } else { min((number - lap.start) / lap.size(), @lap_count - 1) }
 }
 
 // Returns where a frame of the run is in the animation's file.
 pub fn Run.file_number(self, number: Size) -> Size {
+  claim never panics
+  claim (number < @frames.size) == (result < @animation.frames.size)
+  claim if number < @frames.size { @frames[number] == @animation.frames[result] }
+
+  proof is_written_at(
+    self,
+    number - @seams_before(number) * @animation.lap.size(),
+    @seams_before(number),
+  )
   number - @seams_before(number) * @animation.lap.size()
 }
 
@@ -112,10 +144,18 @@ pub inline fn Run.next_use(self, tile: TileId, start: Size) -> Size {
   lap = @animation.lap
   seams = @seams_before(start)
   in_file = @animation.next_use(tile, start - seams * lap.size())
+  proof skips(self, tile, seams, start - seams * lap.size(), in_file)
+  proof is_written_at(self, in_file, seams)
   if in_file < lap.end or seams == @lap_count - 1 { return in_file + seams * lap.size() }
 
   in_next_lap = @animation.next_use(tile, lap.start)
+  proof skips(self, tile, seams + 1, lap.start, in_next_lap)
+  proof is_written_at(self, in_next_lap, seams + 1)
   if in_next_lap < lap.end { return in_next_lap + (seams + 1) * lap.size() }
+
+  proof skips_laps(self, tile)
+  proof skips(self, tile, @lap_count - 1, lap.start, in_file)
+  proof is_written_at(self, in_file, @lap_count - 1)
   in_file + (@lap_count - 1) * lap.size()
 }
 
@@ -132,16 +172,28 @@ pub fn Run.slots_needed_for(self, number: Size) -> Int {
 pub fn Run.fullest_frame(self) -> Size {
   claim result < @frames.size
   claim animation.fits(@frames, animation.tiles_around(@frames, result).size)
+  claim every earlier in 0..result {
+    animation.tiles_around(@frames, earlier).size < animation.tiles_around(@frames, result).size
+  }
 
   lap = @animation.lap
   closing_start = @frame_count - (@animation.frames.size - lap.end)
   var fullest = 0, most = @slots_needed_for(0), number = 0
   while number < @frame_count {
+    invariant 0 <= fullest < @frame_count and most == animation.tiles_around(@frames, fullest).size
+    invariant every earlier in 0..min(number, @frame_count) {
+      animation.tiles_around(@frames, earlier).size <= most
+    }
+
+    invariant every earlier in 0..fullest { animation.tiles_around(@frames, earlier).size < most }
+
     needed = @slots_needed_for(number)
     if needed > most {
       fullest = number
       most = needed
     }
+
+    proof repeats_its_neighbors(self, most)
 
     // After the first seam, the laps have no neighbors that haven't been seen.
     number = if number == lap.end { max(number + 1, closing_start) } else { number + 1 }
@@ -151,3 +203,109 @@ pub fn Run.fullest_frame(self) -> Size {
 }
 
 pub fn Run.slots_needed(self) -> Int { @slots_needed_for(@fullest_frame()) }
+
+proof fn beats_add_up(show: Animation, lap_count: Int) {
+  require lap_count >= 1
+
+  spec lap = show.frames[show.lap.start..show.lap.end]
+  claim run_beats(show, lap_count) == beats_of(show.frames) + (lap_count - 1) * beats_of(lap)
+
+  beats_repeat(lap, lap_count)
+  prove show.frames == show.frames[..show.lap.start] + lap + show.frames[show.lap.end..]
+}
+
+proof fn beats_repeat(frames: [Frame], count: Int) {
+  require count >= 0
+  claim beats_of(repeated(frames, count)) == count * beats_of(frames)
+}
+
+proof fn is_repeated_at(frames: [Frame], count: Int, position: Int, round: Int) {
+  require 0 <= position < frames.size and 0 <= round < count
+  claim 0 <= position + round * frames.size < repeated(frames, count).size
+  claim repeated(frames, count)[position + round * frames.size] == frames[position]
+
+  if round < count - 1 { is_repeated_at(frames, count - 1, position, round) }
+}
+
+// Each seam puts a frame of the file one lap further on in the long file.
+proof fn is_written_at(run: Run, in_file: Int, seams: Int) {
+  spec file = run.animation.frames
+  spec lap = run.animation.lap
+  spec number = in_file + seams * lap.size()
+  claim if run.plays(in_file, seams) {
+    if in_file < file.size {
+      0 <= number < run.frames.size and run.frames[number] == file[in_file]
+    } else {
+      number >= run.frames.size
+    }
+  }
+
+  if run.plays(in_file, seams) and lap.start <= in_file < lap.end {
+    is_repeated_at(file[lap.start..lap.end], run.lap_count, in_file - lap.start, seams)
+  }
+}
+
+spec fn is_unused(frames: [Frame], tile: TileId, start: Int, end: Int) -> Bool {
+  every number in max(start, 0)..min(end, frames.size) { not frames[number].tiles.has(tile) }
+}
+
+// A tile that a stretch of the file doesn't use isn't used by that stretch in any one lap.
+proof fn skips(run: Run, tile: TileId, seams: Int, start: Int, end: Int) {
+  require run.plays(start, seams) and is_unused(run.animation.frames, tile, start, end)
+
+  spec offset = seams * run.animation.lap.size()
+  spec stop = if seams == run.lap_count - 1 { end } else { min(end, run.animation.lap.end) }
+  claim is_unused(run.frames, tile, start + offset, stop + offset)
+
+  prove every number in max(start + offset, 0)..min(stop + offset, run.frames.size) {
+    not run.frames[number].tiles.has(tile)
+  } by {
+    is_written_at(run, number - offset, seams)
+  }
+}
+
+proof fn skips_laps(run: Run, tile: TileId) {
+  spec lap = run.animation.lap
+
+  require is_unused(run.animation.frames, tile, lap.start, lap.end)
+
+  spec end = lap.end + (run.lap_count - 1) * lap.size()
+  claim is_unused(run.frames, tile, lap.start, end)
+
+  prove every number in lap.start..end { not run.frames[number].tiles.has(tile) } by {
+    prove lap.start <= run.file_number(number) < lap.end
+  }
+}
+
+// If the frames up to the one after the first seam fit, so do those of every later lap.
+proof fn repeats_its_neighbors(run: Run, most: Int) {
+  spec lap = run.animation.lap
+  spec end = lap.end + (run.lap_count - 1) * lap.size()
+  claim if (every number in 0..lap.end + 1 {
+    animation.tiles_around(run.frames, number).size <= most
+  }) {
+    every number in 0..end { animation.tiles_around(run.frames, number).size <= most }
+  }
+
+  prove every number in lap.end + 1..end {
+    any twin in 0..lap.end + 1 {
+      animation.tiles_around(run.frames, number) == animation.tiles_around(run.frames, twin)
+    }
+  } by {
+    spec seams = run.seams_before(number)
+    spec in_file = run.file_number(number)
+    is_written_at(run, in_file, 0)
+    if in_file == lap.start {
+      is_written_at(run, lap.end - 1, seams - 1)
+      is_written_at(run, lap.end - 1, 0)
+      is_written_at(run, lap.start, 1)
+      prove animation.tiles_around(run.frames, number)
+        == animation.tiles_around(run.frames, lap.end)
+    } else {
+      is_written_at(run, in_file - 1, seams)
+      is_written_at(run, in_file - 1, 0)
+      prove animation.tiles_around(run.frames, number)
+        == animation.tiles_around(run.frames, in_file)
+    }
+  }
+}

@@ -117,13 +117,16 @@ fn find_confirmed(slots: [Slot], tile: TileId) -> Int? {
 }
 
 // Whether the panel has room for the next frame's layout, and all its tiles are confirmed.
-pub fn Ledger.can_release(self) -> Bool {
-  claim result
-    == (@released < @show.frames.size
-      and @released < @shown + 8
-      and every tile in @show.frames[@released].tiles {
-        any slot in @slots { slot.tile == tile and slot.is_confirmed }
-      })
+pub spec fn Ledger.is_ready(self) -> Bool {
+  @released < @show.frames.size
+    and @released < @shown + 8
+    and every tile in @show.frames[@released].tiles {
+      any slot in @slots { slot.tile == tile and slot.is_confirmed }
+    }
+}
+
+fn Ledger.can_release(self) -> Bool {
+  claim result == @is_ready()
 
   @released < min(@shown + wire.max_queued_frames, @show.frame_count)
     and @show.frame(@released).tiles.all(tile => find_confirmed(@slots, tile) is not none)
@@ -131,7 +134,7 @@ pub fn Ledger.can_release(self) -> Bool {
 
 // Returns the next frame's layout, if it can be released.
 pub fn Ledger.release(edit self) -> Layout? {
-  claim (result is not none) == (old self).can_release()
+  claim (result is not none) == (old self).is_ready()
   claim if result is some(layout) {
     layout.number == old @released
       and @released == old @released + 1

@@ -101,9 +101,7 @@ spec fn trades_well(before: Ledger, after: Ledger, sent: ToPanel?) -> Bool {
     }
 }
 
-spec fn is_caught_up(books: Ledger) -> Bool {
-  planner.is_stocked(books) and not books.can_release()
-}
+spec fn is_caught_up(books: Ledger) -> Bool { planner.is_stocked(books) and not books.is_ready() }
 
 // A layout goes before a load, since a missing tile can only be for a later frame.
 fn Stream.new_message(edit self) -> ToPanel? {
