@@ -173,14 +173,46 @@ fn Passage.place(self, show: Run) -> Place {
 // The passages that share a line: how many there are, and the one that it describes.
 data Group { count: Size, worst: Passage }
 
+// The group counts these passages, and describes the earliest with the greatest delay as printed.
+spec fn sums_up(group: Group, alike: [Passage]) -> Bool {
+  group.count == alike.size and any at, worst in alike {
+    worst == group.worst
+      and (every other in alike { printed_ms(other.delay) <= printed_ms(worst.delay) })
+      and every earlier in alike[..at] { printed_ms(earlier.delay) < printed_ms(worst.delay) }
+  }
+}
+
 fn Group.of(alike: [Passage]) -> Group {
+  claim sums_up(result, alike)
+
   worst = alike.max_by(passage => printed_ms(passage.delay)) else panic("no group is empty")
   Group { count: alike.size, worst }
 }
 
 // The groups are in the order of their earliest passages.
 fn find_groups(passages: [Passage], show: Run) -> List<Group> {
-  passages.group_by(passage => passage.place(show)).map((_, alike) => Group.of(alike))
+  // Each passage is in just one group, which sums up all those in the same place.
+  claim every passage in passages {
+    any group in result { group.worst.place(show) == passage.place(show) }
+  }
+
+  claim every i, group in result {
+    every earlier in result[..i] { earlier.worst.place(show) != group.worst.place(show) }
+  }
+
+  claim every group in result {
+    sums_up(group, passages.filter(passage => passage.place(show) == group.worst.place(show)))
+  }
+
+  by_place = passages.group_by(passage => passage.place(show))
+  prove every place, alike in by_place {
+    alike == passages.filter(passage => passage.place(show) == place)
+  }
+
+  groups = by_place.map((_, alike) => Group.of(alike))
+  prove every i, entry in by_place.entry_list() { sums_up(groups[i], entry.value) }
+  prove every i, entry in by_place.entry_list() { groups[i].worst.place(show) == entry.key }
+  groups
 }
 
 fn Group.line(self, show: Run) -> Text {

@@ -37,6 +37,9 @@ pub fn Setup.new(
   claim succeeds
     == (laps.is_short_enough(pattern, lap_count)
       and animation.fits(laps.written_out(pattern.frames, pattern.lap, lap_count), slot_count))
+  claim if succeeds {
+    result.show.animation == pattern and result.length == length and result.fps == fps
+  }
 
   show = Run.new(pattern, length.lap_count(pattern, fps))
   fullest = show.fullest_frame()
@@ -50,6 +53,14 @@ pub fn Setup.new(
 
 // At another speed, the same time may take another number of laps.
 pub fn Setup.at_speed(self, fps: Fps) -> Setup {
+  claim if succeeds {
+    result.fps == fps
+      and result.length == @length
+      and result.show.animation == @show.animation
+      and result.slot_count == @slot_count
+      and result.link == @link
+  }
+
   if @length.lap_count(@show.animation, fps) == @show.lap_count { return Setup { ..self, fps } }
   Setup.new(@show.animation, @slot_count, @link, fps, @length)
 }
