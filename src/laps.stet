@@ -154,8 +154,6 @@ pub inline fn Run.next_use(self, tile: TileId, start: Size) -> Size {
   if in_next_lap < lap.end { return in_next_lap + (seams + 1) * lap.size() }
 
   proof skips_laps(self, tile)
-  proof skips(self, tile, @lap_count - 1, lap.start, in_file)
-  proof is_written_at(self, in_file, @lap_count - 1)
   in_file + (@lap_count - 1) * lap.size()
 }
 
@@ -185,8 +183,6 @@ pub fn Run.fullest_frame(self) -> Size {
       animation.tiles_around(@frames, earlier).size <= most
     }
 
-    invariant every earlier in 0..fullest { animation.tiles_around(@frames, earlier).size < most }
-
     needed = @slots_needed_for(number)
     if needed > most {
       fullest = number
@@ -211,7 +207,6 @@ proof fn beats_add_up(show: Animation, lap_count: Int) {
   claim run_beats(show, lap_count) == beats_of(show.frames) + (lap_count - 1) * beats_of(lap)
 
   beats_repeat(lap, lap_count)
-  prove show.frames == show.frames[..show.lap.start] + lap + show.frames[show.lap.end..]
 }
 
 proof fn beats_repeat(frames: [Frame], count: Int) {
@@ -271,10 +266,6 @@ proof fn skips_laps(run: Run, tile: TileId) {
 
   spec end = lap.end + (run.lap_count - 1) * lap.size()
   claim is_unused(run.frames, tile, lap.start, end)
-
-  prove every number in lap.start..end { not run.frames[number].tiles.has(tile) } by {
-    prove lap.start <= run.file_number(number) < lap.end
-  }
 }
 
 // If the frames up to the one after the first seam fit, so do those of every later lap.
