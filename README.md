@@ -39,6 +39,10 @@ A line has the file's frame numbers and the run's times. Passages that begin at 
 file, end at the same frame and cross as many seams share a line, which describes the one with the
 greatest delay, or the earliest of those. Lines come in the order of their earliest passages.
 
+Every frame of the run is rehearsed, so a long one takes a few seconds before `serve` listens. Twelve
+hours of a one-minute pattern, at 30 fps on a 24 by 12 grid, took 2 to 10 seconds and 25 MB to check,
+and the same memory to serve. A run of 10,000,000 frames can take a few hundred MB to forecast.
+
 Serve it, and in another terminal, watch it on a stand-in for a panel:
 
     tmp/main serve examples/illusions.tiles --listen 127.0.0.1:7070 --slots 12 --fps 17 --link 19200
@@ -78,7 +82,7 @@ it, once, and count as part of the last lap. With no `loop`, the lap is the whol
 
 ## What's proved, and what's tested
 The numbers are those of the rules in NOTES.md. A proof covers the calls that return, so none of them
-says that the program can't panic or hang.
+says that the program can't panic or hang. "The animation" is the whole run, with its laps written out.
 
 **The picture (1 to 4).** These are proved:
 - A frame is released only when each of its tiles is confirmed in the slot that its layout names, and
@@ -119,12 +123,14 @@ proved (src/forecast.stet, src/main.stet):
 - Each frame that's late in the rehearsal, by however little, is in a passage. A passage begins and
   ends with a late frame, and has the right count and total delay. Passages are more than a second
   apart, and have no such gap inside.
-- `check` prints a line for each passage. It says that every frame is on time, and exits with 0, just
-  when none is late in the rehearsal.
+- With one lap, `check` prints a line for each passage. With several, it prints one for each group of
+  passages that are alike. Each passage is counted in just one group, and the one that's picked to
+  stand for it is the earliest with the greatest delay as printed.
+- `check` says that every frame is on time, and exits with 0, just when none is late in the rehearsal.
 
 That the rehearsal is true to life is only tested, against the real commands on a simulated slow link.
-So are the frames' due times, the wording of a passage's line, the suggested speed, and that `serve`
-prints the forecast.
+So are the frames' due times, what makes passages alike, the wording and order of the lines, the
+suggested speed, and that `serve` prints the forecast.
 
 **The link's speed (7).** It's proved that whenever a stream gives out a datagram, the link has had time
 for any run of those just before it, but for 5 ms of catching up (src/link.stet). That counts repeats,
@@ -132,6 +138,17 @@ pings and the answers to a joined panel's hellos, and carries on if it joins aga
 same address and port (src/stream.stet, src/hub.stet). That the server then sends just those datagrams
 is only tested. A panel that comes back on another port has two streams for a while, and answers to an
 address that has no stream aren't paced (see NOTES.md).
+
+**Laps (8 and 9).** These are proved (src/laps.stet, src/setup.stet, src/world.stet):
+- A run has the frames, and finds the same next use of each tile, as one long file with the opening,
+  every lap and the closing would. The proofs above are about that file, so they hold across seams,
+  and no packet from an earlier lap can change what a later one shows.
+- A time gives the fewest whole laps, one at least, with which the run lasts that long.
+- A run is refused just when two neighboring frames of the long file don't fit in the slots together,
+  or it has several laps and more than 10,000,000 beats.
+
+That the loads and the late frames are exactly the long file's is only tested, on drawn patterns. So are
+reading `loop`, `end` and the options, and the frame that a refusal names.
 
 **Checked as it runs.** Indexes and sums that the compiler can't prove safe are checked each time, as
 is that a frame names only its animation's tiles. A failed check stops the program, so a slot's version
