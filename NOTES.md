@@ -1,7 +1,12 @@
 # Notes
 
 ## Open questions
-None. The owner has decided these:
+- **Is it right to refuse `--end-dark` when the last frame fills every slot, and none is black?** The
+  black tile then has nowhere to go, since rule 2 keeps the last frame's slots until it's replaced. So
+  we refuse the run, like any other that doesn't fit, though it plays without the option. The refusal
+  gives the dark frame's number, and one more slot cures it.
+
+The owner has decided these:
 - **A released frame needs its slots until the next one has replaced it on screen.** A controller has
   no frame buffer, and lights its pixels straight from the slots. Two neighboring frames therefore have
   to fit in the slots together, and a run in which they don't is refused.
@@ -37,19 +42,24 @@ None. The owner has decided these:
    the same pictures on the same beats, the same loads and the same late frames, with no darkness or
    pause added at a seam.
 9. A delayed packet from an earlier lap never changes what a later lap shows.
+10. With `--end-dark`, a panel that gets to the end of its run is left completely black, however
+    packets are lost, repeated or reordered.
+11. The dark frame comes only at the very end, and never between laps.
 
 ## Other rules
 - `serve` prints the forecast and then plays, even if some passages would be late.
 - Late frames that are due within a second of each other are reported as one passage.
-- The speed that `check` suggests keeps time, and the next one up doesn't, with the same `--laps` or
-  `--for`. So with `--for`, a lower speed is tried with the fewer laps that it takes.
+- The speed that `check` suggests keeps time, and the next one up doesn't, with the same `--laps`,
+  `--for` and `--end-dark`. So with `--for`, a lower speed is tried with the fewer laps that it takes.
 - `--for` goes by the run's length with no frame late. Late frames make it last longer.
 - The limit of 10,000,000 beats is only for a run of several laps.
+- The slots that a run needs include the dark frame's, together with those of the frame before it.
 - A lap with no frame is reported at its `end` line, or at its `loop` line if it has no `end`.
 - A run that doesn't fit is refused by naming the frame that needs the most slots, and of several
   such, the one that's played first.
 - In a passage's line, a lap's number has no commas, just as a frame's has none.
-- Tiles that look the same share a slot, whatever they're called.
+- Tiles that look the same share a slot, whatever they're called. So the dark frame uses the file's
+  black tile if it has one, even one that no frame uses.
 - A panel with more slots than `--slots` is sent only that many tiles at a time, so that the forecast
   holds for it. One with fewer is turned away.
 - The link's speed counts 48 bytes of UDP and IP headers for each packet. After a late timer or a pause,
