@@ -49,14 +49,18 @@ pub data Lap { start: Size, end: Size } where start < end
 
 pub fn Lap.size(self) -> Size { @end - @start }
 
+// If it ends dark, its last frame isn't from the artist's file, and its last tile may not be.
 pub type Animation {
   pub readonly shape: Shape,
   pub readonly tiles: List<Pixels>,
   pub readonly frames: List<Frame>,
   pub readonly lap: Lap,
+  pub readonly ends_dark: Bool = false,
+  pub readonly file_tile_count: Size,
   uses: List<List<Size>>,  // for each tile, the numbers of the frames that use it, in order
 }
   claim @lap.end <= @frames.size
+  claim if @ends_dark { @lap.end < @frames.size }
   claim @uses.size == @tiles.size
   claim every frame in @frames {
     every tile in frame.tiles { tile < @tiles.size }
@@ -87,7 +91,7 @@ pub fn Animation.new(
   }
 
   claim result.shape == shape and result.tiles == old tiles and result.frames == old frames
-  claim result.lap == lap
+  claim result.lap == lap and not result.ends_dark and result.file_tile_count == result.tiles.size
 
   var uses = List.filled(tiles.size, List<Size>())
   for number, frame in frames {
@@ -97,7 +101,28 @@ pub fn Animation.new(
     for tile in frame.tiles { uses[tile].push(number) }
   }
 
-  Animation { shape, tiles, frames, lap, uses }
+  Animation { shape, file_tile_count: tiles.size, tiles, frames, lap, uses }
+}
+
+// Adds a black frame to the closing, so that it's planned, sent and forecast like any other.
+pub fn Animation.with_dark_frame(take self) -> Animation {
+  require not @ends_dark
+
+  var tiles = take @tiles, frames = take @frames
+  black = List.filled(@shape.tile_bytes(), u8(0))
+  tile = tiles.find(black) else tiles.size
+  if tile == tiles.size { tiles.push(black) }
+  frames.push(Frame { tiles: [tile], cells: List.filled(@shape.cell_count(), u8(0)), beats: 1 })
+  Animation {
+    ..Animation.new(@shape, tiles, frames, @lap),
+    ends_dark: true,
+    file_tile_count: @file_tile_count,
+  }
+}
+
+// The artist's frames, which are all but any dark frame.
+pub fn Animation.file_frames(self) -> [Frame] {
+  if @ends_dark { @frames[..@frames.size - 1] } else { @frames }
 }
 
 // The first frame from `start` on that uses the tile, or the number of frames if none does.

@@ -33,9 +33,9 @@ pub spec fn repeated(frames: [Frame], count: Int) -> [Frame] {
   if count <= 0 { [] } else { repeated(frames, count - 1) + frames }
 }
 
-// The beats of the opening, every lap and the closing.
+// The beats of the opening, every lap and the closing. The dark frame's isn't among them.
 pub spec fn run_beats(show: Animation, lap_count: Int) -> Int {
-  beats_of(written_out(show.frames, show.lap, lap_count))
+  beats_of(written_out(show.file_frames(), show.lap, lap_count))
 }
 
 spec fn beats_of(frames: [Frame]) -> Int { frames.sum(frame => Int(frame.beats)) }
@@ -64,7 +64,8 @@ pub fn Length.lap_count(self, show: Animation, fps: Fps) -> LapCount {
 
   prove every count: LapCount {
     run_beats(show, count)
-      == beats_of(show.frames) + (count - 1) * beats_of(show.frames[show.lap.start..show.lap.end])
+      == beats_of(show.file_frames())
+        + (count - 1) * beats_of(show.frames[show.lap.start..show.lap.end])
   } by {
     beats_add_up(show, count)
   }
@@ -72,8 +73,8 @@ pub fn Length.lap_count(self, show: Animation, fps: Fps) -> LapCount {
   match self {
     :laps(count) => count
     :at_least(time) => {
-      missing_beats =
-        Int((i128(time.micros()) * fps + 999_999).floor_div(1_000_000)) - beats_in(show.frames)
+      missing_beats = Int((i128(time.micros()) * fps + 999_999).floor_div(1_000_000))
+        - beats_in(show.file_frames())
       1 + max(missing_beats, 0).ceil_div(beats_in(show.frames[show.lap.start..show.lap.end]))
     }
   }
@@ -90,7 +91,9 @@ pub fn Run.new(show: Frozen<Animation>, lap_count: LapCount = 1) -> Run fails To
   proof beats_add_up(show, lap_count)
   lap = show.lap
   repeated_beats = i128(lap_count - 1) * beats_in(show.frames[lap.start..lap.end])
-  if lap_count > 1 and repeated_beats + beats_in(show.frames) > max_beats { fail TooManyBeats {} }
+  if lap_count > 1 and repeated_beats + beats_in(show.file_frames()) > max_beats {
+    fail TooManyBeats {}
+  }
 
   Run {
     animation: show,
@@ -116,7 +119,7 @@ pub fn Run.seams_before(self, number: Size) -> Size {
   if number < lap.end { 0 } else { min((number - lap.start) / lap.size(), @lap_count - 1) }
 }
 
-// Returns where a frame of the run is in the animation's file.
+// Returns where a frame of the run is in the animation's file. The dark frame is one past its last.
 pub fn Run.file_number(self, number: Size) -> Size {
   claim never panics
   claim (number < @frames.size) == (result < @animation.frames.size)
@@ -204,7 +207,7 @@ proof fn beats_add_up(show: Animation, lap_count: Int) {
   require lap_count >= 1
 
   spec lap = show.frames[show.lap.start..show.lap.end]
-  claim run_beats(show, lap_count) == beats_of(show.frames) + (lap_count - 1) * beats_of(lap)
+  claim run_beats(show, lap_count) == beats_of(show.file_frames()) + (lap_count - 1) * beats_of(lap)
 
   beats_repeat(lap, lap_count)
 }

@@ -1,5 +1,5 @@
 import random
-import ./samples { drawn_pattern, lettered, long_file }
+import ./samples { drawn_pattern, ending_dark, lettered, long_file }
 
 test "a run opens once, repeats its lap, and closes once" {
   run = Run.new(lettered("a b c d", lap: Lap { start: 1, end: 3 }), 3)
@@ -61,4 +61,22 @@ test "a time takes the fewest whole laps that last that long, opening and closin
   )
   show = lettered("a b c d", lap: Lap { start: 1, end: 3 })
   expect Length.at_least(time).lap_count(show, fps) == count
+}
+
+test "the dark frame comes once, after the last lap and any closing" {
+  (end, numbers) = each((2, "0 1 1 1 2 3"), (3, "0 1 2 1 2 1 2 3"))
+  run = Run.new(ending_dark(lettered("a b c", lap: Lap { start: 1, end })), 3)
+  expect List.filled_by(run.frame_count, number => "{run.file_number(number)}").join(" ") == numbers
+  expect run.seams_before(run.frame_count - 1) == 2
+  expect run.frame(run.frame_count - 1) == Frame { tiles: [26], cells: [0], beats: 1 }
+  expect run.animation.tiles[26] == [0, 0, 0]
+}
+
+test "the dark frame counts toward neither a time nor the limit on beats" {
+  show = ending_dark(lettered("a b"))
+  expect Length.at_least(800ms).lap_count(show, 5) == 2
+  expect Length.at_least(800_001us).lap_count(show, 5) == 3
+  expect Run.new(show, 5_000_000).frame_count == 10_000_001
+  expect Run.new(show, 5_000_001) fails TooManyBeats {}
+  expect Run.new(ending_dark(lettered("a")), 10_000_001) fails TooManyBeats {}
 }

@@ -55,6 +55,8 @@ pub fn drawn_pattern(edit rng: random.Rng) -> Frozen<Animation> {
   Frozen.of(Animation.new(show.shape, show.tiles, frames, lap))
 }
 
+pub fn ending_dark(show: Animation) -> Frozen<Animation> { Frozen.of(show.with_dark_frame()) }
+
 // Writes out every lap, as staff used to. This shares nothing with laps.stet.
 pub fn long_file(show: Animation, lap_count: Int) -> Frozen<Animation> {
   var frames = copy show.frames[..show.lap.start]

@@ -22,6 +22,14 @@ test "tiles that look the same share a slot" {
   expect show.tiles.size == 1 and Run.new(Frozen.of(show)).slots_needed() == 1
 }
 
+test "the dark frame uses the file's black tile, and adds one only if there's none" {
+  (row, tile_count, black) = each(("..", 3, 1), (".#", 4, 3))
+  show = parse("{header}tile b\n{row}\ntile c\n##\nframe\na c\n").with_dark_frame()
+  expect show.tiles.size == tile_count and show.tiles[black] == [0, 0, 0, 0, 0, 0]
+  expect show.frames[1..] == [Frame { tiles: [black], cells: [0, 0], beats: 1 }]
+  expect show.file_tile_count == 3 and show.file_frames() == show.frames[..1]
+}
+
 test "neighboring frames need their slots together" {
   text = "{header}tile b\n..\ntile c\n##\nframe\na b\nframe\nb c\nframe\nc c\n"
   show = Run.new(Frozen.of(parse(text)))

@@ -1,7 +1,7 @@
 import random
 import ./laps { Run }
 import ./panel { Panel }
-import ./samples { at, lettered }
+import ./samples { at, ending_dark, lettered }
 
 const lan = Link { speed: 1_000_000, round_trip: 10ms }
 
@@ -81,6 +81,15 @@ test "with several laps, a lap's last frame and its first have to fit together t
 test "a refusal gives the file's number for a frame of the closing" {
   show = lettered("aa ab cd", lap: animation.Lap { start: 0, end: 2 })
   expect Setup.new(show, 3, lan, 10, :laps(7)) fails setup.TooFewSlots { frame: 2, needed: 4 }
+}
+
+test "the black tile has to fit beside the last frame's" {
+  show = ending_dark(lettered("aa ab"))
+  expect Setup.new(show, 3, lan, 10, :laps(each(1, 4))).show.slots_needed() == 3
+  expect Setup.new(show, 2, lan, 10, :laps(each(1, 4))) fails setup.TooFewSlots {
+    frame: 2,
+    needed: 3,
+  }
 }
 
 // Loses a third of the packets, and delivers the rest up to three times. Most copies take a few
