@@ -37,7 +37,8 @@ streams share its link for up to 10 seconds.
 - **Ping.** Do nothing. The server sends one after a second with nothing else to say.
 
 A run of several laps looks like one long animation. The welcome counts all its frames, and their
-numbers, like the slots' versions, go on rising through the laps.
+numbers, like the slots' versions, go on rising through the laps. A run that ends dark just has one more
+frame, whose tile is loaded like any other.
 
 Show each later frame when the one before has lasted for its beats, or as soon as it arrives after
 that. Never skip one. Report each time that a frame goes on screen, and at least every 200 ms.

@@ -43,6 +43,13 @@ Every frame of the run is rehearsed, so a long one takes a few seconds before `s
 hours of a one-minute pattern, at 30 fps on a 24 by 12 grid, took 2 to 10 seconds and 25 MB to check,
 and the same memory to serve. A run of 10,000,000 frames can take a few hundred MB to forecast.
 
+A run's last frame stays lit when it's over. To leave the panels dark, add `--end-dark` to `check` and
+`serve`. One more frame, all black and one beat long, then follows the last lap and any closing. The
+file needs no black tile, but unless the last frame has one, it has to leave a slot free for it.
+The dark frame counts toward the slots, the loads and the time to start, and not toward the forecast's
+first line, `--for` or the limit on beats. If it's late or doesn't fit, its number is one past the
+file's last frame, and it's part of the last lap.
+
 Serve it, and in another terminal, watch it on a stand-in for a panel:
 
     tmp/main serve examples/illusions.tiles --listen 127.0.0.1:7070 --slots 12 --fps 17 --link 19200

@@ -237,8 +237,8 @@ pub fn Forecast.lines(self, setup: Setup) -> List<Text> {
   }
 
   show = setup.show
-  frames = show.animation.frames.size.with_noun("frame", "frames")
-  tiles = show.animation.tiles.size.with_noun("tile", "tiles")
+  frames = show.animation.file_frames().size.with_noun("frame", "frames")
+  tiles = show.animation.file_tile_count.with_noun("tile", "tiles")
   in_laps = if show.lap_count == 1 { "" } else { " in {show.lap_count.with_commas()} laps" }
   verdict = match @passages.size {
     0 => "Every frame is on time."

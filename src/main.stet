@@ -28,6 +28,7 @@ data Playback {
   round_trip: link.RoundTrip = 10ms,  // the link's delay, there and back
   laps: LapCount?,                    // how many laps to play, if not one
   time: PlayTime?,                    // play whole laps for at least this long, such as 90s or 10h
+  end_dark: Bool,                     // show one black frame when the run is over
 } where laps is none or time is none, "give --laps or --for, and not both"
 
 type PlayTime = Duration where it > 0s
@@ -51,9 +52,9 @@ fn Playback.length(self) -> Length {
 }
 
 fn load_setup(path: Path, playback: Playback) -> Setup {
-  show = Frozen.of(source.parse(io.read_text(path)))
+  show = source.parse(io.read_text(path))
   Setup.new(
-    show,
+    Frozen.of(if playback.end_dark { show.with_dark_frame() } else { show }),
     playback.slots,
     Link { speed: playback.link, round_trip: playback.round_trip },
     playback.fps,

@@ -34,18 +34,21 @@ fn looped_illusions() -> Text {
 }
 
 // Takes `loop`, `end` or a frame's two cells for each block. The first is on line 15.
-fn letters_file(blocks: [Str]) -> Text {
+fn letters_file(blocks: [Str], colors: [Str]) -> Text {
   var text = "tile-size 1 1\ngrid 2 1\n"
-  for name in ["a", "b", "c", "d"] {
-    text.add("color {name} {name.repeat(6)}\ntile {name}\n{name}\n")
+  for i, name in ["a", "b", "c", "d"] {
+    text.add("color {name} {colors[i]}\ntile {name}\n{name}\n")
   }
 
   text + blocks.map(block => if block.has(' ') { "frame\n{block}\n" } else { "{block}\n" }).join("")
 }
 
 fn with_letters(blocks: [Str], scenario: fn()) {
-  letters = letters_file(blocks)
-  files: [(Str, [u8])] = [("letters", letters)]
+  with_file("letters", letters_file(blocks, ["aaaaaa", "bbbbbb", "cccccc", "dddddd"]), scenario)
+}
+
+fn with_file(name: Str, text: Str, scenario: fn()) {
+  files: [(Str, [u8])] = [(name, text)]
   scenarios.run(main, autostart: false, files: files, scenario)
 }
 
@@ -371,6 +374,13 @@ const short_run_frames = """
 
   """
 
+fn welcomed_frame_count() -> u32 {
+  udp_connect_to("panel", 8090)
+  answer = write_bytes("panel", wire.encode_to_server(1, :hello(2)), 100ms).bytes()
+  some(:welcome(welcome)) = wire.decode_to_panel(answer)?.message else panic("no welcome came")
+  welcome.frame_count
+}
+
 test "serve forecasts the laps, and its welcome counts the whole run's frames" {
   (time, first_line, frame_count) = each(
     ("1300ms", "4 frames and 4 tiles in 3 laps, lasting 0:01.600 at 5 fps.", u32(8)),
@@ -380,10 +390,7 @@ test "serve forecasts the laps, and its welcome counts the whole run's frames" {
     serving = serve_short_run(time)
     wait(1s)
     expect serving.stdout().lines()[0] == first_line
-    udp_connect_to("panel", 8090)
-    answer = write_bytes("panel", wire.encode_to_server(1, :hello(2)), 100ms).bytes()
-    expect wire.decode_to_panel(answer)?.message is some(:welcome(welcome))
-      and welcome.frame_count == frame_count
+    expect welcomed_frame_count() == frame_count
   })
 }
 
@@ -399,5 +406,151 @@ test "panels that join in different laps each show the whole run, on time" {
     })
 
     for result in results { expect result == CommandResult { stdout: short_run_frames } }
+  })
+}
+
+test "the help of check and serve has --end-dark" {
+  with_files(() => {
+    help = run_command("{each("check", "serve")} --help").stdout.words().list().join(" ")
+    expect help.contains(" --end-dark show one black frame when the run is over ")
+  })
+}
+
+test "ending dark adds a load to the forecast, and leaves its first line alone" {
+  (option, loads) = each((" --end-dark", 26), ("", 25))
+  with_files(() => {
+    expect run_command("check illusions {example_options} --fps 17{option}") == CommandResult {
+      stdout: """
+        33 frames and 25 tiles, lasting 0:10.941 at 17 fps.
+        It needs 6 of the 12 slots, makes {loads} loads, and starts after 1,156 ms.
+        Every frame is on time.
+
+        """,
+    }
+  })
+}
+
+const bright: [Str] = ["ff0000", "00ff00", "0000ff", "ffff00"]
+const a_is_black: [Str] = ["000000", "00ff00", "0000ff", "ffff00"]
+
+// These are the checksums of two pixels of one color, worked out with zlib.
+table checksum_of(color: Str) -> Str {
+  "red"    => "eb9e3e82"
+  "green"  => "e8829b5d"
+  "blue"   => "42c548df"
+  "yellow" => "b2de047c"
+  "black"  => "b1c2a1a3"
+  else     => "no such color"
+}
+
+// What `panel` writes for these colors, if no frame is late.
+fn showing(colors: Str) -> CommandResult {
+  var stdout = ""
+  for number, color in colors.words().list() { stdout.add("frame {number} {checksum_of(color)}\n") }
+  CommandResult { stdout }
+}
+
+fn serve_ending_dark(options: Str) -> HostProcess {
+  serving =
+    start_command("serve letters --listen 127.0.0.1:8090 {letters_options} --end-dark {options}")
+  wait(1s)
+  serving
+}
+
+test "the welcome counts the dark frame, and a panel shows it after the last lap" {
+  with_file("letters", letters_file(["a a", "b b", "c c"], bright), () => {
+    _ = serve_ending_dark("--slots 2 --laps 2")
+    expect welcomed_frame_count() == 7
+    expect run_command(panel_command) == showing("red green blue red green blue black")
+  })
+}
+
+test "panels that play at the same time each go dark after the closing" {
+  with_file("letters", letters_file(short_run, bright), () => {
+    expect serve_ending_dark("--slots 2 --for 1300ms")
+      .stdout()
+      .starts_with(
+        "4 frames and 4 tiles in 3 laps, lasting 0:01.600 at 5 fps.\nIt needs 2 of the 2 slots, makes 5 loads,"
+      )
+    results = simulate(only: [], () => {
+      tasks.map_index(3, i => {
+        wait(500ms * i)
+        run_command(panel_command)
+      })
+    })
+
+    for result in results {
+      expect result == showing("red green blue green blue green blue yellow black")
+    }
+  })
+}
+
+test "a black tile of the file's isn't loaded again for the dark frame" {
+  with_file("letters", letters_file(["a a", "b b", "c c"], a_is_black), () => {
+    expect run_command("check letters {letters_options} --slots 3{each("", " --end-dark")}").stdout
+      .contains(" makes 3 loads,")
+  })
+}
+
+test "the dark frame comes even if the last frame is black" {
+  with_file("letters", letters_file(["b b", "a a"], a_is_black), () => {
+    _ = serve_ending_dark("--slots {each(2, 3)}")
+    expect run_command(panel_command) == showing("green black black")
+  })
+}
+
+test "a run is refused if its last frame leaves no slot for the black tile" {
+  command = "{each("check letters", "serve letters --listen 127.0.0.1:8090")} {letters_options}"
+  with_file("letters", letters_file(["a b"], bright), () => {
+    expect run_command("{command} --slots 2 --end-dark") == CommandResult {
+      exit_code: 2,
+      stderr: "tiles: it takes 3 slots to put frame 1 on screen, counting those of any frame before it\n",
+    }
+  })
+}
+
+test "a last frame with a black tile needs no further slot to end dark" {
+  with_file("letters", letters_file(["a b"], a_is_black), () => {
+    expect serve_ending_dark("--slots 2")
+      .stdout()
+      .contains("It needs 2 of the 2 slots, makes 2 loads,")
+    expect run_command(panel_command).stdout.ends_with("frame 1 {checksum_of("black")}\n")
+  })
+}
+
+fn red_then_green() -> Text {
+  var text = "tile-size 20 20\ngrid 1 1\ncolor r ff0000\ncolor g 00ff00\n"
+  for name in ["r", "g"] { text.add("tile {name}\n{"{name.repeat(20)}\n".repeat(20)}") }
+  text + "frame\nr\nframe\ng\n"
+}
+
+const check_two = "check two --slots 2 --fps 5 --link 57600"
+
+test "a late dark frame is reported, and the suggested speed allows for it" {
+  with_file("two", red_then_green(), () => {
+    expect run_command(check_two).exit_code == 0
+    expect run_command("{check_two} --end-dark") == CommandResult {
+      exit_code: 1,
+      stdout: """
+        2 frames and 2 tiles, lasting 0:00.400 at 5 fps.
+        It needs 2 of the 2 slots, makes 3 loads, and starts after 412 ms.
+        1 passage would outrun the link:
+          frame 2 at 0:00.400: late by 23 ms
+        It would keep time at 4 fps.
+
+        """,
+    }
+  })
+}
+
+// At 4 fps, this time takes two laps and not three.
+test "a late dark frame is one past the file's last, and part of the last lap" {
+  with_file("two", red_then_green(), () => {
+    expect run_command("{check_two} --end-dark {each("--laps 3", "--for 1s")}").stdout.lines()[2..]
+      == [
+        "1 passage would outrun the link:",
+        "  frame 2 at 0:01.200: late by 23 ms (lap 3)",
+        "It would keep time at 4 fps.",
+      ]
   })
 }

@@ -119,5 +119,6 @@ pub fn play(setup: Setup) -> Outcome {
     beats += setup.show.frame(change.number).beats
   }
 
+  if setup.show.animation.ends_dark { beats -= 1 }  // The length is that of the artist's work.
   Outcome { warm_up, length: 1s * beats / setup.fps, load_count: rehearsal.load_count(), frames }
 }
