@@ -1,7 +1,7 @@
 import random
 import ./laps { Run }
 import ./forecast
-import ./samples { drawn_pattern, lettered, long_file, scrolling }
+import ./samples { blacked_out_by_hand, drawn_pattern, ending_dark, lettered, long_file, scrolling }
 
 fn delays(setup: Setup) -> List<Duration> { play(setup).frames.map(frame => frame.late_by) }
 
@@ -47,6 +47,21 @@ test "a run of laps has the long file's warm-up, length, loads and late frames" 
   fps = rng.between(1, 100)
   expect play(Setup.new(show, slots, line, fps, :laps(lap_count)))
     == play(Setup.new(long, slots, line, fps))
+}
+
+test "a run that ends dark is forecast like a file edited by hand, but keeps its length" (
+  seed: u32,
+) {
+  var rng = random.new(seed)
+  show = drawn_pattern(edit rng)
+  line = Link { speed: 9600 << rng.below(7), round_trip: 1ms * rng.below(100) }
+  fps = rng.between(1, 100)
+  length = laps.Length.at_least(1s * rng.between(1, 60) / fps)
+  lit = Setup.new(show, 4, line, fps, length)
+  edited = blacked_out_by_hand(long_file(show, lit.show.lap_count))
+  slots = Run.new(edited).slots_needed() + rng.below(4)
+  expect play(Setup.new(ending_dark(show), slots, line, fps, length))
+    == Outcome { ..play(Setup.new(edited, slots, line, fps)), length: play(lit).length }
 }
 
 type Way = to_panel | to_server

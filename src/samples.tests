@@ -57,6 +57,14 @@ pub fn drawn_pattern(edit rng: random.Rng) -> Frozen<Animation> {
 
 pub fn ending_dark(show: Animation) -> Frozen<Animation> { Frozen.of(show.with_dark_frame()) }
 
+// Adds a black tile and a black frame, as staff used to. This shares nothing with
+// `with_dark_frame`.
+pub fn blacked_out_by_hand(show: Animation) -> Frozen<Animation> {
+  black = show.tiles[0].map(_ => u8(0))
+  frame = Frame.of(show.frames[0].cells.map(_ => show.tiles.size), 1) else panic("it has one tile")
+  Frozen.of(Animation.new(show.shape, show.tiles + [black], show.frames + [frame], show.lap))
+}
+
 // Writes out every lap, as staff used to. This shares nothing with laps.stet.
 pub fn long_file(show: Animation, lap_count: Int) -> Frozen<Animation> {
   var frames = copy show.frames[..show.lap.start]

@@ -147,6 +147,12 @@ fn play_on_bad_network(setup: Setup, words: [Text], seed: u32) {
   }
 
   expect seen == words
+
+  // The last frame stays as it is, whatever is still on its way.
+  for message in down.deliver(Int.max_value()) {
+    _ = panel.receive(message, at(ms))
+    expect panel.advance(at(ms + 600_000)) is none and letters(panel.picture()) == words.last()
+  }
 }
 
 test "on a bad network, the panel shows every frame and never a wrong tile" (seed: u32) {
@@ -168,6 +174,14 @@ test "packets that come laps late never change the picture" (seed: u32) {
     "{words[0]} {lap.repeat(7)}{words[5]}".words().map(word => copy word),
     seed,
   )
+}
+
+test "on a bad network, a run that ends dark is black at its end, and nowhere else" (seed: u32) {
+  var rng = random.new(seed)
+  words = drawn_words(edit rng, 4)
+  show = ending_dark(lettered(words.join(" ")))
+  setup = Setup.new(show, Run.new(show, 3).slots_needed() + rng.below(3), lan, 50, :laps(3))
+  play_on_bad_network(setup, words + words + words + ["\0\0\0"], seed)
 }
 
 test "a copy of each load and layout that comes a lap later changes nothing" {

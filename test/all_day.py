@@ -10,11 +10,11 @@ def check(path, options):
     return subprocess.run([PROGRAM, "check", path, *options.split()], capture_output=True, text=True)
 
 
-def ten_hours_of_the_example():
-    result = check(EXAMPLE, "--slots 12 --link 19200 --fps 20 --for 10h")
+def ten_hours_of_the_example(option, loads):
+    result = check(EXAMPLE, f"--slots 12 --link 19200 --fps 20 --for 10h {option}")
     assert result.returncode == 1 and result.stdout.splitlines() == [
         "33 frames and 25 tiles in 3,871 laps, lasting 600:00.300 at 20 fps.",
-        "It needs 6 of the 12 slots, makes 96,775 loads, and starts after 1,156 ms.",
+        f"It needs 6 of the 12 slots, makes {loads} loads, and starts after 1,156 ms.",
         "3,871 passages would outrun the link:",
         "  frames 19 to 20 at 0:07.000 to 0:07.100: 2 late, by 110 ms in all (lap 1, and 3,870 more like it)",
         "It would keep time at 17 fps.",
@@ -24,6 +24,13 @@ def ten_hours_of_the_example():
 def the_most_laps_of_the_example():
     result = check(EXAMPLE, "--slots 12 --link 19200 --fps 20 --laps 53763")
     assert result.returncode == 1 and "in 53,763 laps, lasting 8333:15.900" in result.stdout, result
+
+
+def the_most_beats_and_a_dark_frame():
+    pathlib.Path("still.tiles").write_text("tile-size 1 1\ngrid 2 1\ncolor a ff0000\ntile a\na\nframe 50000\na a\n")
+    for laps, code in [(200, 0), (201, 2)]:
+        result = check("still.tiles", f"--slots 4 --fps 5 --link 1000000 --laps {laps} --end-dark")
+        assert result.returncode == code, result
 
 
 def write_a_minute():
@@ -57,6 +64,8 @@ def twelve_hours_of_a_minute():
     assert server.wait(10) == 0
 
 
-ten_hours_of_the_example()
+ten_hours_of_the_example("", "96,775")
+ten_hours_of_the_example("--end-dark", "96,776")
 the_most_laps_of_the_example()
+the_most_beats_and_a_dark_frame()
 twelve_hours_of_a_minute()

@@ -3,7 +3,8 @@
 
 The controllers are written from PROTOCOL.md alone. Each loses, repeats and delays packets in both
 directions, and checks its picture against the animation after every packet. Ten of its frames are
-played ten times, so that some packets come several laps late.
+played ten times, so that some packets come several laps late. It's served twice, the second time
+with --end-dark.
 """
 import heapq, itertools, os, random, select, socket, struct, subprocess, time
 
@@ -12,8 +13,8 @@ LOOP, END, LAPS = 70, 80, 10
 ADDRESS = ("127.0.0.1", int(os.environ["PORT"]))
 rng = random.Random(1)
 in_file = [[rng.randrange(26) for _ in range(CELLS)] for _ in range(150)]
-frames = in_file[:LOOP] + in_file[LOOP:END] * LAPS + in_file[END:]
-FRAMES = len(frames)
+written_out = in_file[:LOOP] + in_file[LOOP:END] * LAPS + in_file[END:]
+pictures = [[bytes([tile, 1, 2]) for tile in frame] for frame in written_out]
 later, order = [], itertools.count()
 
 
@@ -36,7 +37,8 @@ def unreliably(action, packet):
 
 
 class Controller:
-    def __init__(self):
+    def __init__(self, frames):
+        self.frames = frames
         self.socket = socket.socket(socket.AF_INET, socket.SOCK_DGRAM)
         self.socket.connect(ADDRESS)
         self.nonce, self.stream = rng.randbytes(8), None
@@ -51,14 +53,13 @@ class Controller:
         self.speak_at = time.monotonic() + 0.2
 
     def check(self, number, layout):
-        wanted = [bytes([tile, 1, 2]) for tile in frames[number]]
-        assert [self.slots[slot][1] for slot in layout] == wanted, f"frame {number} is wrong"
+        assert [self.slots[slot][1] for slot in layout] == self.frames[number], f"frame {number} is wrong"
 
     def receive(self, packet):
         kind, token, body = packet[:2], packet[2:10], packet[10:]
         if kind == b"TW" and token == self.nonce and not self.stream:
             self.stream = body[:8]
-            assert struct.unpack(">5HI", body[8:]) == (1, 1, CELLS, 1, 100, FRAMES)
+            assert struct.unpack(">5HI", body[8:]) == (1, 1, CELLS, 1, 100, len(self.frames))
             self.report()
         elif token != self.stream:
             return
@@ -94,10 +95,10 @@ class Controller:
             self.speak_at = now + 0.5
 
 
-def play():
-    panels = [Controller() for _ in range(PANELS)]
+def play(frames):
+    panels = [Controller(frames) for _ in range(PANELS)]
     deadline = time.monotonic() + 120
-    while any(panel.shown < FRAMES for panel in panels):
+    while any(panel.shown < len(frames) for panel in panels):
         for panel in select.select(panels, [], [], 0.001)[0]:
             unreliably(panel.receive, panel.socket.recv(2000))
         now = time.monotonic()
@@ -109,17 +110,27 @@ def play():
             panel.tick(now)
     assert all(panel.stale_loads for panel in panels), "no duplicate came late enough to matter"
 
+    # What's still on its way comes after the last frame, and has to leave it as it is.
+    while later:
+        _, _, action, packet = heapq.heappop(later)
+        action(packet)
+
+
+def serve_and_play(frames, *more_options):
+    options = f"--listen 127.0.0.1:{ADDRESS[1]} --slots {SLOTS} --fps 100 --link 1000000 --round-trip 4ms"
+    server = subprocess.Popen(
+        [os.environ["PROGRAM"], "serve", "show.tiles", "--laps", str(LAPS), *options.split(), *more_options],
+        stdout=subprocess.PIPE,
+        text=True,
+    )
+    try:
+        assert any(line.startswith("listening") for line in server.stdout), "the server didn't start"
+        play(frames)
+    finally:
+        server.terminate()
+    assert server.wait(10) == 0
+
 
 write_animation()
-options = f"--listen 127.0.0.1:{ADDRESS[1]} --slots {SLOTS} --fps 100 --link 1000000 --round-trip 4ms"
-server = subprocess.Popen(
-    [os.environ["PROGRAM"], "serve", "show.tiles", "--laps", str(LAPS), *options.split()],
-    stdout=subprocess.PIPE,
-    text=True,
-)
-try:
-    assert any(line.startswith("listening") for line in server.stdout), "the server didn't start"
-    play()
-finally:
-    server.terminate()
-assert server.wait(10) == 0
+serve_and_play(pictures)
+serve_and_play(pictures + [[bytes(3)] * CELLS], "--end-dark")
