@@ -89,7 +89,8 @@ it, once, and count as part of the last lap. With no `loop`, the lap is the whol
 
 ## What's proved, and what's tested
 The numbers are those of the rules in NOTES.md. A proof covers the calls that return, so none of them
-says that the program can't panic or hang. "The animation" is the whole run, with its laps written out.
+says that the program can't panic or hang. "The animation" is the whole run, with its laps written out
+and any dark frame.
 
 **The picture (1 to 4).** These are proved:
 - A frame is released only when each of its tiles is confirmed in the slot that its layout names, and
@@ -156,6 +157,17 @@ address that has no stream aren't paced (see NOTES.md).
 
 That the loads and the late frames are exactly the long file's is only tested, on drawn patterns. So are
 reading `loop`, `end` and the options, and the frame that a refusal names.
+
+**Going dark (10 and 11).** These are proved (src/animation.stet, src/laps.stet, src/world.stet,
+src/main.stet):
+- A run ends dark just when `--end-dark` is set. It's then the artist's run, whole, followed by one
+  black frame of one beat. A tile is added only if the file has no black one.
+- However one stream's messages are lost, delayed, repeated or reordered, once the panel has shown as
+  many frames as its welcome gave, every pixel is black, and stays so.
+- The dark frame's beat counts toward neither a time nor the 10,000,000 beats.
+
+That a panel gets that far is only tested. So are reading the option, that the forecast's first line
+doesn't change, the number and lap given for a late dark frame, and the suggested speed.
 
 **Checked as it runs.** Indexes and sums that the compiler can't prove safe are checked each time, as
 is that a frame names only its animation's tiles. A failed check stops the program, so a slot's version

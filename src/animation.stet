@@ -60,12 +60,25 @@ pub type Animation {
   uses: List<List<Size>>,  // for each tile, the numbers of the frames that use it, in order
 }
   claim @lap.end <= @frames.size
-  claim if @ends_dark { @lap.end < @frames.size }
+  claim if @ends_dark {
+    @lap.end < @frames.size and is_dark_frame(@frames[@frames.size - 1], @tiles, @shape)
+  }
   claim @uses.size == @tiles.size
   claim every frame in @frames {
     every tile in frame.tiles { tile < @tiles.size }
   }
   claim every tile, numbers in @uses { lists_uses(numbers, tile, @frames, @frames.size) }
+
+pub spec fn is_black(pixels: [u8], shape: Shape) -> Bool {
+  pixels.size == shape.tile_bytes() and every byte in pixels { byte == 0 }
+}
+
+// For one beat, every cell of the grid is black.
+pub spec fn is_dark_frame(frame: Frame, tiles: [Pixels], shape: Shape) -> Bool {
+  frame.beats == 1
+    and frame.cells.size == shape.cell_count()
+    and every tile in frame.tiles { tile < tiles.size and is_black(tiles[tile], shape) }
+}
 
 // `numbers` has just those of the first `count` frames that use the tile.
 spec fn lists_uses(numbers: [Size], tile: Int, frames: [Frame], count: Int) -> Bool {
@@ -91,7 +104,8 @@ pub fn Animation.new(
   }
 
   claim result.shape == shape and result.tiles == old tiles and result.frames == old frames
-  claim result.lap == lap and not result.ends_dark and result.file_tile_count == result.tiles.size
+  claim result.lap == lap and not result.ends_dark
+  claim result.file_frames() == result.frames and result.file_tile_count == result.tiles.size
 
   var uses = List.filled(tiles.size, List<Size>())
   for number, frame in frames {
@@ -107,6 +121,14 @@ pub fn Animation.new(
 // Adds a black frame to the closing, so that it's planned, sent and forecast like any other.
 pub fn Animation.with_dark_frame(take self) -> Animation {
   require not @ends_dark
+
+  // The artist's work stays as it was, and a tile is added only if none of its own is black.
+  claim result.ends_dark and result.shape == old @shape and result.lap == old @lap
+  claim result.file_frames() == old @frames and result.file_tile_count == old @file_tile_count
+  claim result.tiles[..(old @tiles).size] == old @tiles
+  claim if (any pixels in old @tiles { is_black(pixels, result.shape) }) {
+    result.tiles == old @tiles
+  }
 
   var tiles = take @tiles, frames = take @frames
   black = List.filled(@shape.tile_bytes(), u8(0))

@@ -203,6 +203,16 @@ pub fn Run.fullest_frame(self) -> Size {
 
 pub fn Run.slots_needed(self) -> Int { @slots_needed_for(@fullest_frame()) }
 
+// Rule 11. A run that ends dark is the artist's run, whole, and then one dark frame.
+pub proof fn goes_dark_only_at_the_end(run: Run) {
+  require run.animation.ends_dark
+
+  spec show = run.animation
+  spec last = run.frames.size - 1
+  claim last >= 0 and run.frames[..last] == written_out(show.file_frames(), show.lap, run.lap_count)
+  claim animation.is_dark_frame(run.frames[last], show.tiles, show.shape)
+}
+
 proof fn beats_add_up(show: Animation, lap_count: Int) {
   require lap_count >= 1
 

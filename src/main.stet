@@ -52,6 +52,8 @@ fn Playback.length(self) -> Length {
 }
 
 fn load_setup(path: Path, playback: Playback) -> Setup {
+  claim if succeeds { result.show.animation.ends_dark == playback.end_dark }
+
   show = source.parse(io.read_text(path))
   Setup.new(
     Frozen.of(if playback.end_dark { show.with_dark_frame() } else { show }),

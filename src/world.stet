@@ -17,6 +17,7 @@ pub type World {
 }
   claim slots_agree(@stream.ledger, @panel)
   claim frames_agree(@stream.ledger, @panel)
+  claim @panel.welcome.frame_count == @stream.ledger.show.frames.size
   claim every message in @messages { ledger.stands_behind(@stream.ledger, message) }
   claim every report in @reports { is_truthful(report, @panel) }
   claim every method { @stream.ledger.show == old @stream.ledger.show }
@@ -40,6 +41,8 @@ spec fn frames_agree(books: Ledger, panel: Panel) -> Bool {
     and (every queued in panel.queue { books.layouts.has(queued.layout) })
     and if panel.on_screen is some(layout) {
       books.layouts.has(layout) and layout.number + 1 == panel.shown
+    } else {
+      panel.shown == 0
     }
 }
 
@@ -85,6 +88,12 @@ pub fn World.picture(self) -> List<Pixels> {
       and every cell, position in show.frames[layout.number].cells {
         result[cell] == show.animation.tiles[show.frames[layout.number].tiles[position]]
       }
+  }
+
+  // Rule 10. Once the panel has shown as many frames as its welcome gave, all of it is black.
+  claim if show.animation.ends_dark and @panel.shown == @panel.welcome.frame_count {
+    result.size == show.animation.shape.cell_count()
+      and every pixels in result { animation.is_black(pixels, show.animation.shape) }
   }
 
   @panel.picture()
