@@ -218,13 +218,6 @@ proof fn beats_add_up(show: Animation, lap_count: Int) {
 
   spec lap = show.frames[show.lap.start..show.lap.end]
   claim run_beats(show, lap_count) == beats_of(show.file_frames()) + (lap_count - 1) * beats_of(lap)
-
-  beats_repeat(lap, lap_count)
-}
-
-proof fn beats_repeat(frames: [Frame], count: Int) {
-  require count >= 0
-  claim beats_of(repeated(frames, count)) == count * beats_of(frames)
 }
 
 proof fn is_repeated_at(frames: [Frame], count: Int, position: Int, round: Int) {
