@@ -88,33 +88,42 @@ it stops. Frames before `loop` open the run, once, and count as part of lap 1. F
 it, once, and count as part of the last lap. With no `loop`, the lap is the whole animation.
 
 ## What's proved, and what's tested
-The numbers are those of the rules in NOTES.md. A proof covers the calls that return, so none of them
-says that the program can't panic or hang. "The animation" is the whole run, with its laps written out
-and any dark frame.
+The numbers are those of the rules in NOTES.md. "The animation" is the whole run, with its laps written
+out and any dark frame. A "stream" is one playing of it to one panel, from the time that the panel joins.
+
+These limits apply to every rule:
+- "The panel" is the `panel` command. The proofs hold for a real controller only if it behaves the same
+  way, and none has been tested here.
+- No proof says that the program can't panic or hang. That a stream gets to its end, even on a bad
+  network, is only tested.
+- Reading the file and the options, and passing them on to the proved code, are only tested. So are the
+  timers, the sockets and the drawing.
 
 **The picture (1 to 4).** These are proved:
 - A frame is released only when each of its tiles is confirmed in the slot that its layout names, and
   no such slot is overwritten until the panel has reported a later frame (src/ledger.stet).
 - During a stream, a panel's slot only ever changes to a newer version. The panel shows frames in
-  order and skips none, each as soon as it's due and has arrived (src/panel.stet).
+  order and skips none. It shows the next one as soon as it's due and in its queue (src/panel.stet).
 - However one stream's messages are lost, delayed, repeated or reordered, each cell of the frame on
   screen shows the tile that the animation has there (src/world.stet).
-- With an animation that's accepted, a stream never waits for room once the panel has caught up. All
-  that it can lack is a receipt (src/setup.stet, src/stream.stet).
+- An animation that's accepted never gets stuck for lack of a free slot. Once the panel has reported every
+  released frame, the server can be waiting only for a tile to be confirmed (src/setup.stet,
+  src/stream.stet).
 - Every packet reads back as it was written (src/wire.stet).
 
-That a stream gets to its end, even on a bad network, is only tested. So is getting back in time after
-the link has held packets up, and so are reading the file, the timers, the sockets and the drawing.
+That the panel queues each frame that arrives is only tested. So is keeping to the beat when a packet
+is repeated, and getting back in time after the link has held packets up.
 
 **Other streams' packets (3).** These are proved:
-- The `panel` command takes a welcome only with the nonce that it has just drawn, and then only
-  messages with that stream's id (src/client.stet).
-- The server draws a new id for each welcome. A report counts only for its sender's stream, and with
-  that stream's id. Or else it takes up an id that was offered to its sender, which begins a stream
-  from nothing and withdraws the sender's offers (src/server.stet, src/hub.stet).
+- The panel takes a welcome only if it has the random number (the nonce) that the panel drew to join.
+  After that it takes only messages with that stream's id (src/client.stet).
+- The server draws a random id for each hello (src/server.stet).
+- A report affects only its sender's stream. One with another id is ignored, unless the server offered
+  that id to that sender. Then it begins a stream from nothing, and the sender's offers are withdrawn
+  (src/hub.stet).
 
-This relies on two random 64-bit numbers being different. That the two sides together keep streams
-apart is only tested.
+That the welcome offers the id that was drawn, and that the two sides together keep streams apart, are
+only tested. All of this relies on two random 64-bit numbers being different.
 
 **Foresight (5).** These are proved, against the animation's own frames (src/planner.stet,
 src/stream.stet):
@@ -155,19 +164,23 @@ address that has no stream aren't paced (see NOTES.md).
 - A run is refused just when two neighboring frames of the long file don't fit in the slots together,
   or it has several laps and more than 10,000,000 beats.
 
-That the loads and the late frames are exactly the long file's is only tested, on drawn patterns. So are
-reading `loop`, `end` and the options, and the frame that a refusal names.
+That the loads and the late frames are exactly the long file's is only tested, on random patterns. So is
+the frame that a refusal names.
 
 **Going dark (10 and 11).** These are proved (src/animation.stet, src/laps.stet, src/world.stet,
 src/main.stet):
 - A run ends dark just when `--end-dark` is set. It's then the artist's run, whole, followed by one
   black frame of one beat. A tile is added only if the file has no black one.
 - However one stream's messages are lost, delayed, repeated or reordered, once the panel has shown as
-  many frames as its welcome gave, every pixel is black, and stays so.
+  many frames as its welcome gave, every pixel is black. No late packet of that stream lights it again.
 - The dark frame's beat counts toward neither a time nor the 10,000,000 beats.
 
-That a panel gets that far is only tested. So are reading the option, that the forecast's first line
-doesn't change, the number and lap given for a late dark frame, and the suggested speed.
+This doesn't say that a panel is dark by any given time. One that loses the server for 10 seconds stays
+lit, and plays the whole run again once it can join. One that's restarted plays it again too, even
+after it has gone dark. Stopping the server doesn't darken a panel.
+
+That the forecast's first line doesn't change is only tested. So are the number and lap given for a late
+dark frame, and the suggested speed.
 
 **Checked as it runs.** Indexes and sums that the compiler can't prove safe are checked each time, as
 is that a frame names only its animation's tiles. A failed check stops the program, so a slot's version
