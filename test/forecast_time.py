@@ -1,0 +1,87 @@
+#!/usr/bin/env python3
+"""Times the built program's forecasts of long runs."""
+import os, subprocess, time
+
+PROGRAM, ADDRESS = os.environ["PROGRAM"], f"127.0.0.1:{os.environ['PORT']}"
+
+
+def write_animation(name, columns, rows, tile_count, frames):
+    """Takes each frame's beats and its tiles, which are repeated across the grid."""
+    with open(name, "w") as out:
+        out.write(f"tile-size 8 8\ngrid {columns} {rows}\ncolor 0 000000\ncolor 1 ffffff\n")
+        for tile in range(tile_count):
+            out.write(f"tile {tile}\n{tile // 256:08b}\n{tile % 256:08b}\n" + "11111111\n" * 6)
+        for beats, tiles in frames:
+            cells = [str(tile) for tile in tiles] * (columns * rows // len(tiles) + 1)
+            out.write(f"frame {beats}\n")
+            out.writelines(" ".join(cells[y * columns:(y + 1) * columns]) + "\n" for y in range(rows))
+
+
+def write_drift(on_screen):
+    frames, first = [], 0
+    for number in range(3600):
+        first += (number % 15 == 0) + 4 * (3500 <= number < 3530)
+        frames.append((1, [(first + (number + cell) % on_screen) % 360 for cell in range(on_screen)]))
+    write_animation("drift.tiles", 40, 30, 360, frames)
+
+
+def check(arguments):
+    result = subprocess.run([PROGRAM, "check", *arguments.split()], capture_output=True, text=True, timeout=20)
+    return result.returncode, result.stdout.splitlines()
+
+
+def serve(arguments):
+    """Returns the lines that come before the server listens, and the seconds that they took."""
+    began, lines = time.monotonic(), []
+    command = [PROGRAM, "serve", *arguments.split(), "--listen", ADDRESS]
+    with subprocess.Popen(command, stdout=subprocess.PIPE, text=True) as server:
+        try:
+            for line in server.stdout:
+                if line.startswith("listening"):
+                    return lines, time.monotonic() - began
+                lines.append(line.rstrip("\n"))
+        finally:
+            server.terminate()
+    raise AssertionError("the server didn't start")
+
+
+def a_day_with_a_late_passage():
+    write_drift(48)
+    assert check("drift.tiles --slots 64 --fps 60 --link 900000 --for 12h") == (1, [
+        "3,600 frames and 360 tiles in 720 laps, lasting 720:00.000 at 60 fps.",
+        "It needs 53 of the 64 slots, makes 259,247 loads, and starts after 252 ms.",
+        "720 passages would outrun the link:",
+        "  frames 3508 to 3528 at 0:58.466 to 0:58.800: 11 late, by 80 ms in all (lap 1, and 719 more like it)",
+        "It would keep time at 50 fps.",
+    ])
+
+
+def a_day_with_many_tiles_on_screen():
+    write_drift(200)
+    arguments = "drift.tiles --slots 256 --fps 60 --link 2000000 --for 12h"
+    forecast = [
+        "3,600 frames and 360 tiles in 720 laps, lasting 720:00.000 at 60 fps.",
+        "It needs 205 of the 256 slots, makes 259,399 loads, and starts after 318 ms.",
+        "Every frame is on time.",
+    ]
+    assert check(arguments) == (0, forecast)
+    lines, seconds = serve(arguments)
+    assert lines == forecast and seconds < 20, (lines, seconds)
+
+
+def a_day_of_slides():
+    frames = [(beats, range(128 * n, 128 * n + 128)) for n, beats in enumerate([3599, 1, 3599, 1])]
+    write_animation("slides.tiles", 16, 8, 512, frames)
+    assert check("slides.tiles --slots 256 --fps 60 --link 460800 --laps 360") == (1, [
+        "4 frames and 512 tiles in 360 laps, lasting 720:00.000 at 60 fps.",
+        "It needs 256 of the 256 slots, makes 184,320 loads, and starts after 1,169 ms.",
+        "719 passages would outrun the link:",
+        "  frame 2 at 1:00.000: late by 576 ms (lap 1, and 359 more like it)",
+        "  frame 0 at 2:00.000: late by 576 ms (lap 2, and 358 more like it)",
+        "It would keep time at 1 fps.",
+    ])
+
+
+a_day_with_a_late_passage()
+a_day_with_many_tiles_on_screen()
+a_day_of_slides()
