@@ -1,6 +1,6 @@
 #!/usr/bin/env python3
 """Times the built program's forecasts of long runs."""
-import os, subprocess, time
+import os, random, re, resource, subprocess, time
 
 PROGRAM, ADDRESS = os.environ["PROGRAM"], f"127.0.0.1:{os.environ['PORT']}"
 
@@ -82,6 +82,44 @@ def a_day_of_slides():
     ])
 
 
+def drawn_run(rng):
+    """Writes a pattern of any kind, and returns the options, frames and seconds of a long run of it."""
+    columns, rows = rng.choice([(16, 8), (16, 16), (40, 30)])
+    on_screen = min(rng.choice([1, 8, 48, 128, 240]), columns * rows)
+    new_tiles = min(rng.choice([1, 4, 128]), on_screen, 256 - on_screen)
+    frames_apart, beats, fps = rng.choice([1, 20]), rng.choice([1, 1, 500]), rng.choice([5, 60, 1000])
+    there_and_back = [min(number, 600 - number) // frames_apart * new_tiles for number in range(600)]
+    frames = [[(first + cell) % 600 for cell in range(on_screen)] for first in there_and_back]
+    write_animation("drawn.tiles", columns, rows, 600, [(beats, tiles) for tiles in frames])
+
+    slots = rng.choice([on_screen + new_tiles, 256])
+    laps = min(100_000 // (600 + 600 * new_tiles // frames_apart) + 2, 10_000_000 // (600 * beats))
+    options = f"--slots {slots} --fps {fps} --laps {laps} --link {10 ** rng.randint(5, 9)}"
+    return f"{options} --round-trip {rng.choice([1, 10, 200])}ms", 600 * laps, 600 * laps * beats / fps
+
+
+def processor_seconds():
+    usage = resource.getrusage(resource.RUSAGE_CHILDREN)
+    return usage.ru_utime + usage.ru_stime
+
+
+def any_run_costs_microseconds_for_each_frame_load_and_second():
+    """The limit is about ten times what it should take, so that a slow machine passes."""
+    rng, too_slow = random.Random(1), []
+    for _ in range(40):
+        options, frames, seconds = drawn_run(rng)
+        before = processor_seconds()
+        forecast = "\n".join(serve(f"drawn.tiles {options}")[0]).replace(",", "")
+        spent = processor_seconds() - before
+        loads = int(re.search(r"makes (\d+) load", forecast)[1])
+        seconds += sum(map(int, re.findall(r"by (\d+) ms", forecast))) / 1000
+        limit = 0.2 + (8 * frames + 12 * loads + 2 * seconds) / 1e6
+        if spent > limit:
+            too_slow.append(f"{options} took {spent:.1f} s, and may take {limit:.1f} s")
+    assert not too_slow, "\n".join([f"{len(too_slow)} runs were too slow:", *too_slow])
+
+
+any_run_costs_microseconds_for_each_frame_load_and_second()
 a_day_with_a_late_passage()
 a_day_with_many_tiles_on_screen()
 a_day_of_slides()
