@@ -1,3 +1,4 @@
+import crc
 import random
 import ./laps { Run }
 import ./forecast
@@ -140,3 +141,27 @@ test "with a third of its speed to spare, an animation gets over any hold-up" (
   expect total(found[100..]) == 0s
   expect total(found) <= length * 2 + time_for_frame(setup)
 }
+
+fn checksum_of(setups: [Setup]) -> u32 {
+  var record = ""
+  for setup in setups {
+    outcome = play(setup)
+    record.add("{outcome.warm_up.micros()} {outcome.load_count} ")
+    for frame in outcome.frames { record.add("{frame.late_by.micros()} ") }
+  }
+
+  crc.crc32(0, record)
+}
+
+fn drawn_laps(seed: u32) -> Setup {
+  var rng = random.new(seed)
+  show = drawn_pattern(edit rng)
+  line = Link { speed: 9600 << rng.below(5), round_trip: 1ms * rng.below(100) }
+  Setup.new(show, rng.between(4, 7), line, rng.between(1, 200), :laps(rng.between(1, 6)))
+}
+
+// A forecast depends on which slot wins a tie, and on the repeats that slow receipts cause. So
+// these were recorded, to show that a change for speed or for losses leaves every forecast as it
+// is.
+expect checksum_of(List.filled_by(150, seed => drawn_laps(u32(seed)))) == 2_437_957_205
+expect checksum_of(List.filled_by(25, seed => drawn_setup(u32(seed)))) == 4_188_021_551
