@@ -18,9 +18,14 @@ pub type Ledger {
   pub readonly released: Size = 0,  // how many frames have been released
   pub readonly shown: Size = 0,  // how many of them the panel has reported showing
   pub readonly layouts: ProofOnly<List<Layout>> = proof_only([]),  // all that were released
+  homes: List<u8>,  // for each tile, the only slot that may hold it, which saves a search
 }
   claim @slots.size <= animation.max_slots
   claim @shown <= @released <= @show.frames.size
+  claim @homes.size == @show.animation.tiles.size
+  claim every at, slot in @slots {
+    if slot.tile is some(tile) { tile < @homes.size and @homes[tile] == at }
+  }
 
   // From its release until the panel reports a later one, a frame's tiles are confirmed in the
   // slots that its layout names.
@@ -77,7 +82,8 @@ pub spec fn is_blank(ledger: Ledger, show: Run) -> Bool {
 }
 
 pub fn Ledger.new(show: Run, slot_count: SlotCount) -> Ledger {
-  Ledger { show, slots: List.filled(slot_count, Slot {}) }
+  homes = List.filled(show.animation.tiles.size, u8(0))
+  Ledger { show, slots: List.filled(slot_count, Slot {}), homes }
 }
 
 // Returns the earliest frame that may still be on screen, or is yet to get there.
@@ -88,6 +94,7 @@ pub fn Ledger.is_needed(self, slot: Size) -> Bool { @slots[slot].needed_until > 
 // Gives a slot a new tile, and returns the message that loads it.
 pub fn Ledger.load(edit self, slot: Size, tile: TileId) -> Load {
   proved require slot < @slots.size and not @is_needed(slot)
+  proved require every other in @slots { other.tile != tile }
 
   // No frame that may be on screen, or waiting to be, uses the slot.
   claim every layout in @layouts {
@@ -99,6 +106,7 @@ pub fn Ledger.load(edit self, slot: Size, tile: TileId) -> Load {
 
   version = @slots[slot].version + 1
   @slots[slot] = Slot { tile, version }
+  @homes[tile] = u8(slot)
   Load { slot: u8(slot), version, pixels: @show.animation.tiles[tile] }
 }
 
@@ -112,8 +120,9 @@ pub fn Ledger.note_shown(edit self, shown: u32) {
   if @shown < shown <= @released { @shown = shown }
 }
 
-fn find_confirmed(slots: [Slot], tile: TileId) -> Int? {
-  slots.find_where(slot => slot.is_confirmed and slot.tile == tile)
+fn Ledger.has_confirmed(self, tile: TileId) -> Bool {
+  home = @slots[@homes[tile]]
+  home.is_confirmed and home.tile == tile
 }
 
 // Whether the panel has room for the next frame's layout, and all its tiles are confirmed.
@@ -129,7 +138,7 @@ fn Ledger.can_release(self) -> Bool {
   claim result == @is_ready()
 
   @released < min(@shown + wire.max_queued_frames, @show.frame_count)
-    and @show.frame(@released).tiles.all(tile => find_confirmed(@slots, tile) is not none)
+    and @show.frame(@released).tiles.all(tile => @has_confirmed(tile))
 }
 
 // Returns the next frame's layout, if it can be released.
@@ -147,10 +156,8 @@ pub fn Ledger.release(edit self) -> Layout? {
   if not @can_release() { return none }
   number = @released
   frame = @show.frame(number)
-  homes = frame.tiles.map(tile => u8(find_confirmed(@slots, tile) else panic("it was just found")))
-  for slot in homes {
-    @slots[slot].needed_until = max(@slots[slot].needed_until, number + 1)
-  }
+  homes = frame.tiles.map(tile => @homes[tile])
+  for slot in homes { @slots[slot].needed_until = number + 1 }
 
   layout = Layout {
     number: u32(number),
