@@ -11,7 +11,11 @@ fn is_sooner(a: Missing, b: Missing) -> Bool { (a.frame, a.tile) < (b.frame, b.t
 
 pub data Choice { slot: Size, tile: TileId, for_frame: Size }
 
-pub type Planner { missing: Heap<Missing> }
+pub type Planner {
+  missing: Heap<Missing>,
+  next_uses: List<Size>,     // for each slot, when its tile is needed, unless that frame has passed
+  stocked_at: Size? = none,  // how many frames had been shown when it last found nothing to load
+}
 
 pub spec fn holds(slots: [Slot], tile: Int) -> Bool {
   any slot in slots { slot.tile == tile }
@@ -49,10 +53,23 @@ pub spec fn is_stocked(books: Ledger) -> Bool {
   }
 }
 
-// The heap has just the tiles that are still to be used and aren't in `slots`, once each.
+spec fn remembers(next_uses: [Size], books: Ledger, slots: [Slot]) -> Bool {
+  next_uses.size == slots.size and every i, slot in slots {
+    next_uses[i] < books.shown - 1 or next_uses[i] == needed_at(books, slot.tile)
+  }
+}
+
+// The heap has just the tiles that are still to be used and aren't in `slots`, once each, and what
+// the planner remembers is still so.
 pub spec fn Planner.tracks(self, books: Ledger, slots: [Slot]) -> Bool {
   items = @missing.items()
   is_heap(items, is_sooner)
+    and remembers(@next_uses, books, slots)
+    and (if @stocked_at is some(shown) and shown >= books.shown {
+      shown == books.shown and every item in items {
+        every slot in slots { needed_at(books, slot.tile) <= item.frame }
+      }
+    })
     and (every i, slot in slots {
       if slot.tile is some(tile) {
         tile < books.show.animation.tiles.size and every j in 0..i { slots[j].tile != tile }
@@ -82,7 +99,8 @@ pub fn Planner.new(ledger: Ledger) -> Planner {
   })
 
   missing.retain(each => each.frame < show.frame_count)
-  Planner { missing: Heap.of(missing, is_sooner) }
+  next_uses = List.filled(ledger.slots.size, show.frame_count)
+  Planner { missing: Heap.of(missing, is_sooner), next_uses }
 }
 
 // An empty slot counts as one whose tile is never used again.
@@ -91,6 +109,42 @@ fn next_use_of_slot(ledger: Ledger, slot: Size) -> Size {
 
   tile = ledger.slots[slot].tile else return ledger.show.frame_count
   ledger.show.next_use(tile, ledger.first_needed())
+}
+
+// Finds the first of the slots whose tiles are needed last, if that's after `frame`, which is yet
+// to be released. It skips those that released frames use, so it seldom has to look up a next use.
+fn find_furthest(edit next_uses: List<Size>, ledger: Ledger, frame: Size) -> Size? {
+  proved require remembers(next_uses, ledger, ledger.slots) and frame >= ledger.released
+
+  claim remembers(next_uses, ledger, ledger.slots)
+  claim if result is some(slot) {
+    slot < ledger.slots.size
+      and not ledger.is_needed(slot)
+      and frame < next_uses[slot] == needed_at(ledger, ledger.slots[slot].tile)
+      and every other in ledger.slots { needed_at(ledger, other.tile) <= next_uses[slot] }
+  } else {
+    every other in ledger.slots { needed_at(ledger, other.tile) <= frame }
+  }
+
+  var found: Size? = none, furthest = frame
+  for slot in 0..ledger.slots.size {
+    invariant remembers(next_uses, ledger, ledger.slots)
+    invariant every other in 0..slot { needed_at(ledger, ledger.slots[other].tile) <= furthest }
+    invariant if found is some(best) {
+      best < slot
+        and not ledger.is_needed(best)
+        and frame < furthest == next_uses[best]
+        and furthest == needed_at(ledger, ledger.slots[best].tile)
+    } else {
+      furthest == frame
+    }
+
+    if ledger.is_needed(slot) { continue }
+    if next_uses[slot] < ledger.first_needed() { next_uses[slot] = next_use_of_slot(ledger, slot) }
+    if next_uses[slot] > furthest { (found, furthest) = (slot, next_uses[slot]) }
+  }
+
+  found
 }
 
 // Returns a load that's worth making now, which the caller has to make before it asks again.
@@ -111,14 +165,20 @@ pub fn Planner.choose(edit self, ledger: Ledger) -> Choice? {
   claim if result is some(choice) {
     @tracks(ledger, ledger.slots.with_item_at(choice.slot, Slot { tile: choice.tile }))
   } else {
-    identical(self, old self)
+    @tracks(ledger, ledger.slots) and identical(@missing, old @missing)
   }
+
+  // Only a frame's going on screen can make a trade worthwhile.
+  if @stocked_at == ledger.shown { return none }
 
   proof heap_root_is_minimum(@missing.items(), is_sooner)
   wanted = copy try @missing.peek()
-  next_uses = List.filled_by(ledger.slots.size, slot => next_use_of_slot(ledger, slot))
-  slot = try next_uses.find_max_by(frame => frame)
-  if next_uses[slot] <= wanted.frame or ledger.is_needed(slot) { return none }
+  slot = find_furthest(edit @next_uses, ledger, wanted.frame) else {
+    @stocked_at = ledger.shown
+    return none
+  }
+
+  furthest = replace(edit @next_uses[slot], wanted.frame)
 
   // The heap loses the wanted tile, and gains the replaced one if that's used again.
   spec before = @missing.items()
@@ -130,9 +190,9 @@ pub fn Planner.choose(edit self, ledger: Ledger) -> Choice? {
 
   prove every item in before { item == wanted or rest.has(item) }
 
-  if ledger.slots[slot].tile is some(tile) and next_uses[slot] < ledger.show.frame_count {
-    @missing.push(Missing { frame: next_uses[slot], tile }, is_sooner)
-    spec evicted = Missing { frame: next_uses[slot], tile }
+  if ledger.slots[slot].tile is some(tile) and furthest < ledger.show.frame_count {
+    @missing.push(Missing { frame: furthest, tile }, is_sooner)
+    spec evicted = Missing { frame: furthest, tile }
     prove not rest.has(evicted)
     prove every item in @missing.items() { @missing.items().count_of(item) == 1 }
   }
