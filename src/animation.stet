@@ -20,7 +20,7 @@ pub fn Shape.cell_count(self) -> Int { @columns * @rows }
 
 // `tiles` lists each of the frame's tiles once, and each cell is a position in that list.
 pub data Frame { tiles: List<TileId>, cells: List<u8>, beats: Beats }
-  where every cell in cells { cell < tiles.size }
+  where tiles.size <= max_slots, every cell in cells { cell < tiles.size }
 
 // Takes the tile in each cell. Returns none if there are more different ones than any panel holds.
 pub fn Frame.of(cell_tiles: [TileId], beats: Beats) -> Frame? {

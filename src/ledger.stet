@@ -141,6 +141,30 @@ fn Ledger.can_release(self) -> Bool {
     and @show.frame(@released).tiles.all(tile => @has_confirmed(tile))
 }
 
+// A vector instruction can look up many cells at once in a table of 64 bytes, so this takes that
+// many of `homes` at a time. On the largest grid, a plain `map` makes a forecast take twice as
+// long.
+simd fn slots_of_cells(cells: [u8], homes: [u8]) -> List<u8> {
+  proved require homes.size <= 256 and every cell in cells { cell < homes.size }
+  claim result == cells.map(cell => homes[cell])
+
+  var slots = List.filled(cells.size, u8(0))
+  for first in 0..homes.size by 64 {
+    invariant slots.size == cells.size
+    invariant every i, cell in cells { cell >= first or slots[i] == homes[cell] }
+
+    var part = [u8(0); 64]
+    for i in 0..min(64, homes.size - first) { part[i] = homes[first + i] }
+    lowest = u8(first)
+    for i in 0..cells.size {
+      found = part[cells[i] % 64]
+      slots[i] = if cells[i] >= lowest { found } else { slots[i] }
+    }
+  }
+
+  slots
+}
+
 // Returns the next frame's layout, if it can be released.
 pub fn Ledger.release(edit self) -> Layout? {
   claim (result is not none) == (old self).is_ready()
@@ -162,7 +186,7 @@ pub fn Ledger.release(edit self) -> Layout? {
   layout = Layout {
     number: u32(number),
     beats: frame.beats,
-    slots: frame.cells.map(cell => homes[cell]),
+    slots: slots_of_cells(frame.cells, homes),
   }
 
   @released += 1

@@ -36,7 +36,7 @@ fn Panel.store(edit self, load: Load) -> Receipt? {
 
 fn Panel.enqueue(edit self, layout: Layout, now: MonotonicTime) -> Receipt? {
   if layout.slots.size != @welcome.shape.cell_count() { return none }
-  if layout.slots.any(slot => slot >= @slots.size) { return none }
+  if layout.slots.max() is some(highest) and highest >= @slots.size { return none }
   if layout.number >= min(Int(@shown) + wire.max_queued_frames, @welcome.frame_count) {
     return none
   }

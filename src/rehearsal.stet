@@ -52,7 +52,7 @@ fn Rehearsal.elapsed(self) -> Duration { @now - began_at }
 fn Rehearsal.load_count(self) -> Int { @panel.slots.sum(stored => Int(stored.version)) }
 
 fn Rehearsal.report(edit self, report: Report) {
-  @up.send(report, wire.encode_to_server(0, :report(report)).size, @now)
+  @up.send(report, report.size(), @now)
   @report_due_at = @now + wire.report_interval
 }
 
@@ -72,9 +72,7 @@ pub fn Rehearsal.next_frame(edit self) -> Change? {
 
   while @panel.ends_at() is none {
     while @up.take_arrived(@now) is some(report) { @stream.receive(report) }
-    while @stream.next_message(@now) is some(message) {
-      @down.send(message, wire.encode_to_panel(0, message).size, @now)
-    }
+    while @stream.next_message(@now) is some(message) { @down.send(message, message.size(), @now) }
 
     while @down.take_arrived(@now) is some(message) {
       if @panel.receive(message, @now) is some(report) { @report(report) }

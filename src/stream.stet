@@ -126,7 +126,7 @@ fn Stream.new_message(edit self) -> ToPanel? {
 fn Stream.charge(edit self, message: ToPanel, now: MonotonicTime) {
   proved require @pacer.is_free(now)
 
-  @pacer.charge(wire.encode_to_panel(0, message).size, now)
+  @pacer.charge(message.size(), now)
   @ping_at = @pacer.free_at + ping_interval
 }
 

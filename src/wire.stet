@@ -123,6 +123,29 @@ pub fn encode_to_server(token: u64, message: ToServer) -> List<u8> {
   }
 }
 
+// A forecast needs millions of datagrams' sizes, and none of their bytes.
+pub fn ToPanel.size(self) -> Size {
+  claim every token: u64 { result == encode_to_panel(token, self).size }
+
+  header_bytes + match self {
+    :welcome(_) => 22
+    :too_few_slots(_) => 2
+    :load(load) => 5 + load.pixels.size
+    :layout(layout) => 6 + layout.slots.size
+    :start | :ping => 0
+  }
+}
+
+pub fn Report.size(self) -> Size {
+  claim every token: u64 { result == encode_to_server(token, :report(self)).size }
+
+  header_bytes + match @receipt {
+    :nothing => 4
+    :layout(_) => 8
+    :load(_, _) => 9
+  }
+}
+
 fn decode_welcome(bytes: [u8]) -> Welcome? {
   tile_width = try Side.of(try bytes.be16(18))
   tile_height = try Side.of(try bytes.be16(20))
