@@ -1,7 +1,7 @@
 import random
 import ./animation { Lap }
 import ./link { Link }
-import ./samples { lettered }
+import ./samples { drawn_pattern, lettered }
 
 // With two slots, each new tile is 136.56 ms behind the frame before (see rehearsal.tests), or
 // 5.28 ms more after a late frame, whose receipt holds up the report. Warming up takes two tiles
@@ -62,6 +62,28 @@ test "the forecast passes at the suggested speed, and not at the next one up" (s
     setup = setup.at_speed(fps)
     expect Forecast.of(setup).passages.is_empty() == (fps == suggested)
   }
+}
+
+// A pattern's closing can be late where its first laps aren't, so some of the guesses are wrong.
+test "with many laps, the suggested speed is the one that halving finds from whole forecasts" (
+  seed: u32,
+) {
+  var rng = random.new(seed)
+  line = Link { speed: 9600 << rng.below(5), round_trip: 1ms * rng.below(100) }
+  setup = Setup.new(drawn_pattern(edit rng), rng.between(4, 7), line, 200, :laps(rng.between(2, 8)))
+  var good = 0, bad = 200
+  while bad - good > 1 {
+    fps = (good + bad) / 2
+    if Forecast.of(setup.at_speed(fps)).passages.is_empty() { good = fps } else { bad = fps }
+  }
+
+  expect slower_speed(setup) == Fps.of(good)
+}
+
+test "a speed isn't suggested if only the closing is late at it" {
+  show = lettered("a a b c", 20, Lap { start: 0, end: 2 })
+  setup = Setup.new(show, 2, Link { speed: 100_000, round_trip: 10ms }, 30, :laps(50))
+  expect promising_speeds(setup).has(29) and slower_speed(setup) == 7
 }
 
 // One lap of this keeps time at 10 fps, and two don't above 7 fps.
