@@ -554,3 +554,40 @@ test "a late dark frame is one past the file's last, and part of the last lap" {
       ]
   })
 }
+
+// Puts more lines after the one with this number.
+fn with_lines_added(text: Str, after: Size, added: Str) -> Text {
+  lines = text.lines()
+  "{lines[..after].join("\n")}\n{added}\n{lines[after..].join("\n")}"
+}
+
+fn row_too_many(line_number: Int) -> CommandResult {
+  CommandResult {
+    exit_code: 2,
+    stderr: "tiles: line {line_number}: the tile or frame above has a row too many\n",
+  }
+}
+
+test "the example is refused if a tile's first row is doubled" {
+  command = each("check slip", "serve slip --listen 127.0.0.1:8090")
+  with_file("slip", with_lines_added(illusions.utf8_lossy(), 14, "----"), () => {
+    expect run_command("{command} {example_options} --fps 17") == row_too_many(18)
+  })
+}
+
+test "straight after a block, a line that begins with # is a mistake just if it could be a row" {
+  text = "tile-size 2 1\ngrid 2 1\ncolor # ffffff\ncolor . 000000\ntile #\n#.\nframe\n# #\n"
+  (after, added, is_mistake) = each(
+    (6, "##", true),
+    (8, "# #", true),
+    (8, "", false),
+    (6, "#x", false),
+    (6, "###", false),
+    (6, "\n##", false),
+    (8, "# note", false),
+  )
+  with_file("slip", with_lines_added(text, after, added), () => {
+    result = run_command("check slip --slots 2 --fps 5 --link 1000000")
+    expect if is_mistake { result == row_too_many(after + 1) } else { result.exit_code == 0 }
+  })
+}
