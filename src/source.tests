@@ -1,3 +1,4 @@
+import random
 import ./laps { Run }
 
 const header = "tile-size 2 1\ngrid 2 1\ncolor . 000000\ncolor # ff8000\ntile a\n#.\n"
@@ -130,6 +131,39 @@ test "each cell is read as it was drawn" (tiles: Tiles, frames: Frames) {
       }
 
       expect show.tiles[frame.tiles[frame.cells[cell]]] == pixels
+    }
+  }
+}
+
+// Draws a line that begins with a #, and is often a row of the tile or of the frame below.
+fn drawn_hash_line(edit rng: random.Rng) -> Text {
+  pieces: [Str] = ["#", ".", "é", "x", " #", " #.", " a", " x", "\t#"]
+  margins: [Str] = ["", "", " ", "\t", "\r"]
+  var line = "{margins[rng.below(4)]}#"
+  for _ in 0..rng.between(0, 2) { line.add(pieces[rng.below(pieces.size)]) }
+  line + margins[rng.below(5)]
+}
+
+// What a valid row is comes from trying the line as the block's last row.
+test "no valid row straight after a block is taken for a comment, and any other # line is" (
+  seed: u32,
+) {
+  var rng = random.new(seed)
+  colors = "tile-size 2 2\ngrid 2 2\ncolor . 000000\ncolor # ffffff\ncolor é ff0000\n"
+  above = "{colors}tile #\n##\n##\ntile #.\n#.\n#.\ntile a\n..\n..\n"
+  for (start, last_row) in [("tile b\n.#", "é."), ("frame\na a", "a #"), ("frame 9\n# a", "a a")] {
+    line = drawn_hash_line(edit rng)
+    for below in ["", "\ncolor x 00ff00\ntile x\nxx\nxx"] {
+      before = "{above}frame\na a\na a\n{start}\n"
+      is_row = mistake_in("{before}{line}") is none
+      whole = "{before}{last_row}"
+      expect mistake_in("{whole}\n{line}{below}").map(((line_number, _)) => line_number)
+        == if is_row { whole.lines().size + 1 } else { none }
+
+      gaps: [Str] = if is_row { ["\n\n", "\n# A note\n"] } else { ["\n\n", "\n"] }
+      for gap in gaps {
+        expect parse("{whole}{gap}{line}{below}") == parse("{whole}{below}")
+      }
     }
   }
 }
