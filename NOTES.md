@@ -45,6 +45,7 @@ The owner has decided these:
 10. With `--end-dark`, a panel that gets to the end of its run is left completely black, however
     packets are lost, repeated or reordered.
 11. The dark frame comes only at the very end, and never between laps.
+12. A valid row straight after a block is never taken for a comment.
 
 ## Other rules
 - `serve` prints the forecast and then plays, even if some passages would be late.

@@ -81,7 +81,10 @@ cells (at most 1,200). Colors, tiles and frames follow, and each name is defined
     frame 30
     dark spark spark
 
-Blank lines and comments go between blocks, and not among a block's rows.
+Blank lines and comments go between blocks, and not among a block's rows. A line that begins with `#` is
+refused as a row too many if it comes straight after the last row of a tile or a frame, and would be a
+valid row of that block. Any other such line is a comment, as is one after a blank line. So a row too many
+still goes unnoticed if it begins with `#` and follows a blank line, or has a mistake of its own.
 
 A line `loop` between blocks marks where the lap begins, and an optional later line `end` marks where
 it stops. Frames before `loop` open the run, once, and count as part of lap 1. Frames after `end` close
@@ -181,6 +184,8 @@ after it has gone dark. Stopping the server doesn't darken a panel.
 
 That the forecast's first line doesn't change is only tested. So are the number and lap given for a late
 dark frame, and the suggested speed.
+
+**A row too many (12)** is only tested, on drawn lines after tiles and frames.
 
 **Checked as it runs.** Indexes and sums that the compiler can't prove safe are checked each time, as
 is that a frame names only its animation's tiles. A failed check stops the program, so a slot's version

@@ -11,6 +11,7 @@ pub table Problem | message: LogLine {
   defined_twice   | "that name is already defined"
   wrong_width     | "this row is too long or too short"
   missing_rows    | "the file ends before the last row"
+  extra_row       | "the tile or frame above has a row too many"
   unknown_color   | "this row has a color that isn't defined above"
   unknown_tile    | "this row has a tile that isn't defined above"
   too_many_tiles  | "this frame has more than 256 different tiles"
@@ -40,11 +41,34 @@ fn Lines.next_row(edit self) -> Str {
   row.trim()
 }
 
+// Returns all that a block's rows hold, in order. A line straight after them that could be one more
+// row is a mistake if it begins with a `#`, since it would pass for a comment.
+fn Lines.next_rows<T: Owned>(
+  edit self,
+  count: Side,
+  parse_row: fn(Str) -> List<T> fails Problem,
+) -> List<T> {
+  var items = List<T>()
+  for _ in 0..count {
+    row = @next_row()
+    items.append(parse_row(row) catch problem { fail @mistake(problem) })
+  }
+
+  if @all.get(@taken) is some(line) and is_comment(line) {
+    _ = parse_row(line.trim()) catch _ { return items }
+    fail Mistake { line_number: @taken + 1, problem: :extra_row }
+  }
+
+  items
+}
+
+fn is_comment(line: Str) -> Bool { line.trim().starts_with("#") }
+
 // Skips blank lines and comments. Returns no words at the end of the text.
 fn Lines.next_words(edit self) -> List<Str> {
   while @all.get(@taken) is some(line) {
     @taken += 1
-    if not line.is_blank() and not line.trim().starts_with("#") { return line.words().list() }
+    if not line.is_blank() and not is_comment(line) { return line.words().list() }
   }
 
   []
@@ -77,28 +101,24 @@ fn parse_color(name: Str, digits: Str) -> (Char, Pixels)? {
 fn parse_beats(digits: Str) -> Beats? { Beats.of(try u16.of(try digits.parse_digits(10))) }
 
 fn read_tile(edit lines: Lines, shape: Shape, colors: Map<Char, Pixels>) -> Pixels {
-  var pixels = List<u8>()
-  for _ in 0..shape.tile_height {
-    row = lines.next_row()
-    if row.char_count() != shape.tile_width { fail lines.mistake(:wrong_width) }
+  lines.next_rows(shape.tile_height, row => {
+    if row.char_count() != shape.tile_width { fail Problem.wrong_width }
+    var pixels = List<u8>()
     for character in row.chars {
-      pixels.extend(colors.get(character) else fail lines.mistake(:unknown_color))
+      pixels.extend(colors.get(character) else fail Problem.unknown_color)
     }
-  }
 
-  pixels
+    pixels
+  })
 }
 
 fn read_frame(edit lines: Lines, shape: Shape, names: Map<Text, TileId>, beats: Beats) -> Frame {
   too_many_tiles = lines.mistake(:too_many_tiles)
-  var cells = List<TileId>()
-  for _ in 0..shape.rows {
-    row = lines.next_row().words().list()
-    if row.size != shape.columns { fail lines.mistake(:wrong_width) }
-    for name in row {
-      cells.push(names.get(name) else fail lines.mistake(:unknown_tile))
-    }
-  }
+  cells = lines.next_rows(shape.rows, row => {
+    words = row.words().list()
+    if words.size != shape.columns { fail Problem.wrong_width }
+    words.map(name => names.get(name) else fail Problem.unknown_tile)
+  })
 
   Frame.of(cells, beats) else fail too_many_tiles
 }
