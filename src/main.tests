@@ -591,3 +591,39 @@ test "straight after a block, a line that begins with # is a mistake just if it 
     expect if is_mistake { result == row_too_many(after + 1) } else { result.exit_code == 0 }
   })
 }
+
+// Each row of a tile is its number in binary. Frame 2 is a cut to tiles 25 to 48.
+fn cut_file() -> Text {
+  var text = "tile-size 8 8\ngrid 24 1\ncolor 0 000000\ncolor 1 ffffff\n"
+  for tile in 0..49 {
+    text.add("tile {tile}\n{"{tile.to_radix(2, 8)}\n".repeat(8)}")
+  }
+
+  for (beats, first, step) in [(1, 0, 1), (30, 24, 0), (1, 25, 1)] {
+    text.add("frame {beats}\n{List.filled_by(24, cell => "{first + step * cell}").join(" ")}\n")
+  }
+
+  text
+}
+
+// The checksums were worked out with zlib.
+test "a cut whose loads are lost again and again doesn't then wait for one tile at a time" {
+  (losses, limit_ms) = each((1, 200), (2, 3500), (3, 10_000))
+  cut_tiles = source.parse(cut_file()).tiles.last_items(24).map(pixels => copy pixels)
+  with_file("cut", cut_file(), () => {
+    options = "--slots 25 --fps 30 --link 1000000 --round-trip 200ms"
+    serving = start_command("serve cut --listen 127.0.0.1:8090 {options}")
+    viewer = tasks.cancel_when(
+      () => run_command("panel --server 127.0.0.1:{relay.port_for_panel} --slots 25"),
+      () => relay.run_losing(1_000_000, 200ms, bytes => {
+        some(:load(load)) = wire.decode_to_panel(bytes)?.message else return 0
+        if cut_tiles.has(load.pixels) { losses } else { 0 }
+      }),
+    )
+
+    expect serving.stdout().contains("Every frame is on time.")
+    expect viewer.stdout.lines().map(line => line[8..16]) == ["9c52eefd", "dfa6b0dd", "876479c7"]
+    (numbers, delay_ms) = late_frames(viewer.stdout)
+    expect numbers == [2] and delay_ms < limit_ms
+  })
+}

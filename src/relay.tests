@@ -24,13 +24,22 @@ fn carry(socket: net.Socket, speed: Int, round_trip: Duration, deliver: fn([u8])
 }
 
 // Runs until it's canceled. The first hello is lost, and only says where the panel is.
-pub fn run(speed: Int, round_trip: Duration) {
+pub fn run(speed: Int, round_trip: Duration) { run_losing(speed, round_trip, _ => 0) }
+
+// The same, but `losses` says how many of a datagram's first tries don't reach the panel.
+pub fn run_losing(speed: Int, round_trip: Duration, losses: fn([u8]) -> Int) {
   :ok(front) = Udp.listen("127.0.0.1", port_for_panel) else panic("the port is taken")
   :ok(back) = Udp.connect("127.0.0.1", 8090) else panic("there's no server")
   var hello = List<u8>()
   :ok(_, panel) = Udp.receive(front, edit hello, 2000) else return
   _ = tasks.all(
     () => carry(front, speed, round_trip, bytes => { _ = Udp.write(back, bytes) }),
-    () => carry(back, speed, round_trip, bytes => { _ = Udp.reply(front, panel, bytes) }),
+    () => {
+      var tries = Map<List<u8>, Int>()
+      carry(back, speed, round_trip, bytes => {
+        tries.increment(bytes)
+        if tries.get(bytes) is some(count) and count > losses(bytes) { _ = Udp.reply(front, panel, bytes) }
+      })
+    },
   )
 }
