@@ -38,7 +38,9 @@ pub fn run_losing(speed: Int, round_trip: Duration, losses: fn([u8]) -> Int) {
       var tries = Map<List<u8>, Int>()
       carry(back, speed, round_trip, bytes => {
         tries.increment(bytes)
-        if tries.get(bytes) is some(count) and count > losses(bytes) { _ = Udp.reply(front, panel, bytes) }
+        if tries.get(bytes) is some(count) and count > losses(bytes) {
+          _ = Udp.reply(front, panel, bytes)
+        }
       })
     },
   )

@@ -37,8 +37,10 @@ pub fn scrolling(
   })
 
   shape = Shape { tile_width: tile_side, tile_height: tile_side, columns, rows: 1 }
-  pixels = List.filled(shape.tile_bytes(), u8(0))
-  tiles = List.filled((frame_count - 1) * step + columns, pixels)
+  tiles = List.filled_by((frame_count - 1) * step + columns, tile => {
+    List.filled(shape.tile_bytes(), u8(tile % 256))
+  })
+
   Frozen.of(Animation.new(shape, tiles, frames, Lap { start: 0, end: frame_count }))
 }
 

@@ -1,7 +1,7 @@
 import random
 import ./laps { Run }
 import ./panel { Panel }
-import ./samples { at, ending_dark, lettered }
+import ./samples { at, ending_dark, lettered, scrolling }
 
 const lan = Link { speed: 1_000_000, round_trip: 10ms }
 
@@ -182,6 +182,117 @@ test "on a bad network, a run that ends dark is black at its end, and nowhere el
   show = ending_dark(lettered(words.join(" ")))
   setup = Setup.new(show, Run.new(show, 3).slots_needed() + rng.below(3), lan, 50, :laps(3))
   play_on_bad_network(setup, words + words + words + ["\0\0\0"], seed)
+}
+
+// A stream and its panel, 5 ms at a time. The link itself is left to the test.
+type Trial {
+  stream: Stream,
+  panel: Panel,
+  down: List<(Int, ToPanel)> = [],  // each with the time at which it arrives
+  up: List<(Int, Report)> = [],
+  tries: Map<List<u8>, Int> = Map(),
+  newest: ToPanel = :ping,
+  older_repeated_ms: Int = 0,  // when any other message was last repeated
+  ms: Int = 0,
+}
+
+fn Trial.new(setup: Setup) -> Trial {
+  Trial { stream: Stream.new(setup, at(0)), panel: Panel.new(setup.welcome(1), setup.slot_count) }
+}
+
+// `delay_ms` returns none to lose a packet. It's given which try a message is, or none for a
+// report.
+fn Trial.step(edit self, delay_ms: fn(Int?) -> Int?) {
+  @ms += 5
+  for (due, report) in @up {
+    if due <= @ms { @stream.receive(report) }
+  }
+
+  @up.retain(((due, _)) => due > @ms)
+  while @stream.next_message(at(@ms)) is some(message) {
+    if message is :ping { continue }
+    edit count = @tries.get_or_insert(wire.encode_to_panel(1, message), 0)
+    count += 1
+    if count == 1 { @newest = message }
+    if message != @newest { @older_repeated_ms = @ms }
+    if delay_ms(count) is some(delay) { @down.push((@ms + delay, message)) }
+  }
+
+  var reports = List<Report>()
+  for (due, message) in @down {
+    if due <= @ms and @panel.receive(message, at(@ms)) is some(report) { reports.push(report) }
+  }
+
+  @down.retain(((due, _)) => due > @ms)
+  if @panel.advance(at(@ms)) is some(change) {
+    show = @stream.ledger.show
+    frame = show.frame(change.number)
+    expect @panel.picture() == frame.cells.map(cell => show.animation.tiles[frame.tiles[cell]])
+    reports.push(Report { shown: @panel.shown })
+  }
+
+  if @ms % 200 == 0 { reports.push(Report { shown: @panel.shown }) }
+  for report in reports {
+    if delay_ms(none) is some(delay) { @up.push((@ms + delay, report)) }
+  }
+}
+
+type Losses = first_tries | outages | scattered_both_ways | receipts
+
+// It may take one wait before a repeat, and then a round trip each for that repeat, the other
+// loads, the layouts and the start, with one to spare. None of that depends on the number of tiles.
+test "whatever was lost, a panel is playing within a wait and a few round trips of the last loss" (
+  seed: u32,
+  losses: Losses,
+) {
+  var rng = random.new(seed)
+  columns = rng.between(16, 60)
+  one_way_ms = 5 * rng.between(1, 100)
+  show = scrolling(3, columns, rng.between(columns / 2, columns), 1)
+  line = Link { speed: 10_000_000, round_trip: 2ms * one_way_ms }
+  var trial = Trial.new(Setup.new(show, Run.new(show).slots_needed() + rng.below(40), line, 50))
+  limit_ms = max(1000, 4 * one_way_ms + 25) + 5 * 2 * one_way_ms + 100
+  (count, up_ms, down_ms) = (rng.between(1, 3), rng.between(50, 500), rng.between(200, 2000))
+  var calm_since = 0
+  while not trial.stream.is_finished() {
+    (ms, shown) = (trial.ms, trial.panel.shown)
+    trial.step(tries => {
+      is_lost = ms < 12_000 and match losses {
+        :first_tries => tries is some(n) and n <= count
+        :outages => ms % (up_ms + down_ms) < down_ms
+        :scattered_both_ways => rng.below(count + 1) > 0
+        :receipts => tries is none and ms % (up_ms + down_ms) < down_ms
+      }
+
+      if is_lost { calm_since = ms }
+      if is_lost { none } else { one_way_ms }
+    })
+
+    if trial.panel.shown > shown { calm_since = ms }
+    expect ms - calm_since <= limit_ms
+  }
+}
+
+// Answers take fifteen times the wait. Early on some packets are lost or overtaken, which rightly
+// brings repeats. Those mustn't be taken as signs of further losses, or they'd never stop.
+test "once answers are merely slow, only the newest message is repeated" (
+  seed: u32,
+  was_lossy: Bool,
+) {
+  var rng = random.new(seed)
+  columns = rng.between(1, 8)
+  show = scrolling(120, columns, columns, 1)
+  var trial = Trial.new(Setup.new(show, rng.between(16, 200), lan, rng.between(5, 12)))
+  while not trial.stream.is_finished() {
+    is_troubled = trial.ms < 4000
+    trial.step(tries => {
+      usual_ms = if tries is none { 600 } else { 5 }
+      if not is_troubled or rng.below(8) > 0 { return usual_ms }
+      if was_lossy { none } else { usual_ms + rng.below(300) }
+    })
+  }
+
+  expect trial.older_repeated_ms < 7000 and trial.ms > 10_000
 }
 
 test "a copy of each load and layout that comes a lap later changes nothing" {
