@@ -32,7 +32,7 @@ The owner has decided these:
 2. A slot is never overwritten while a released frame still needs it.
 3. A delayed duplicate packet can never restore a slot's older contents.
 4. A panel shows every frame, in order, exactly as it was drawn, however packets are lost, repeated
-   or reordered.
+   or reordered. Once they get through, it soon plays again, without waiting a round trip for each tile.
 5. The tile that's replaced is the one needed furthest in the future, and a quiet link is used to
    load the tile needed soonest.
 6. Staff are told beforehand of every passage, in any lap, that would outrun the link at their chosen
@@ -67,8 +67,9 @@ The owner has decided these:
   a stream may send 5 ms' worth at once.
 - A panel that has a stream gets the answer to a hello when its link is next free, and one answer
   serves for all the hellos that came meanwhile.
-- A message whose wait is over is repeated only if a later one has been answered, or if it's the last
-  that was sent. So answers that are merely slow don't fill the link with repeats.
+- A message whose wait is over is repeated only if it's the newest that's unanswered, or if one has been
+  answered that was sent after it, both the first time and the last. So answers that are merely slow
+  don't fill the link with repeats, and once the newest is answered, all that were lost go again together.
 - The wait before a repeat doubles with each try, up to a second, or the first wait if that's longer.
 - The server plays to 1,024 panels at most. Another gets no answer until there's room.
 - A panel that joins again starts the whole run afresh. The server saves nothing, and reads the

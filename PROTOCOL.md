@@ -45,7 +45,7 @@ that. Never skip one. Report each time that a frame goes on screen, and at least
 "Frames shown" includes the one on screen, and tells the server that the earlier ones' slots are free.
 
 The server repeats each load, layout and start until a report shows that it arrived. While nothing
-is being answered, it repeats only the last that it sent.
+is being answered, it repeats only the newest of them.
 
 ## Ending
 The stream is over when the last frame has been reported. Before that, either side gives up after 10

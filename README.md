@@ -115,7 +115,9 @@ These limits apply to every rule:
 - Every packet reads back as it was written (src/wire.stet).
 
 That the panel queues each frame that arrives is only tested. So is keeping to the beat when a packet
-is repeated, and getting back in time after the link has held packets up.
+is repeated, and getting back in time after the link has held packets up. So is playing again after
+losses, within one wait for a repeat (see NOTES.md) and a few round trips of the last one, and that slow
+answers cause few repeats.
 
 **Other streams' packets (3).** These are proved:
 - The panel takes a welcome only if it has the random number (the nonce) that the panel drew to join.

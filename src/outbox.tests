@@ -25,9 +25,9 @@ test stops_repeats {
 
 // Sends what's due, and returns its message.
 fn Outbox.repeat(edit self, ms: Int) -> ToPanel? {
-  entry = try @take_due(at(ms))
-  @put_back(entry, at(ms))
-  entry.message
+  position = try @find_due(at(ms))
+  @note_repeat(position, at(ms))
+  @entries[position].message
 }
 
 const later = ToPanel.load(Load { slot: 3, version: 1, pixels: [] })
@@ -42,7 +42,7 @@ test "messages fall due in order, once a later one has been answered" {
   expect outbox.next_due_at() == at(50) and outbox.repeat(49) is none
   expect outbox.repeat(100) == layout and outbox.repeat(100) == load
   expect outbox.repeat(100) is none
-  expect outbox.entries.map(entry => entry.wait) == [80ms, 160ms]
+  expect outbox.entries.map(entry => (entry.message, entry.wait)) == [(load, 160ms), (layout, 80ms)]
 }
 
 test "until then only the last one is repeated" {
@@ -65,6 +65,21 @@ test "the answer to a repeat may be for the first try, so it says nothing of wha
   outbox.add(:start, 1s, at(50))
   outbox.acknowledge(Report { shown: 0, receipt: :layout(3) })
   expect outbox.next_due_at() == at(1050)
+}
+
+test "when repeats are lost too, the newest is tried again, and its answer brings all the rest" {
+  var outbox = Outbox.new()
+  outbox.add(load, 80ms, at(0))
+  outbox.add(layout, 40ms, at(10))
+  outbox.add(:start, 40ms, at(15))
+  outbox.add(later, 40ms, at(20))
+  outbox.acknowledge(later_receipt)
+  expect outbox.repeat(100) == layout
+    and outbox.repeat(101) == :start
+    and outbox.repeat(102) == load
+  expect outbox.repeat(500) == :start and outbox.repeat(500) is none
+  outbox.acknowledge(Report { shown: 1 })
+  expect outbox.repeat(510) == layout and outbox.repeat(510) == load
 }
 
 test "the wait stops growing at a second, and never shrinks" {

@@ -151,10 +151,11 @@ pub fn Stream.next_message(edit self, now: MonotonicTime) -> ToPanel? {
 
   if not @pacer.is_free(now) { return none }
 
-  if @outbox.take_due(now) is some(entry) {
-    @charge(entry.message, now)
-    @outbox.put_back(entry, @pacer.free_at)
-    return entry.message
+  if @outbox.find_due(now) is some(position) {
+    message = @outbox.entries[position].message
+    @charge(message, now)
+    @outbox.note_repeat(position, @pacer.free_at)
+    return message
   }
 
   if @new_message() is some(message) {
