@@ -38,10 +38,10 @@ fn next_nonce() -> u64 {
   panic("no hello came")
 }
 
-// The animation has two frames of one pixel.
-fn welcome(stream: u64) -> ToPanel {
+// Each frame has one pixel.
+fn welcome(stream: u64, frame_count: u32 = 2) -> ToPanel {
   shape = Shape { tile_width: 1, tile_height: 1, columns: 1, rows: 1 }
-  :welcome(Welcome { stream, shape, fps: 10, frame_count: 2 })
+  :welcome(Welcome { stream, shape, fps: 10, frame_count })
 }
 
 fn load(version: u32, pixels: [u8]) -> ToPanel { :load(Load { slot: 0, version, pixels }) }
@@ -119,6 +119,35 @@ test "the last frame stays for all its beats" {
     expect viewer.wait_for_exit(4500ms) is none and viewer.stdout().lines().size == 2
     expect viewer.wait_for_exit(1s) == 0
   })
+}
+
+// Frames 0, 1, 2 and 3 appear at 0, 0.5, 1 and 1.5 s.
+test "a second start, while frame 2 is on screen, changes no frame and no time" {
+  with_server_socket(() => {
+    viewer = start_panel()
+    stream = u64(1)
+    tell(next_nonce(), welcome(stream, frame_count: 4))
+    tell(stream, load(1, red))
+    for number in 0..4 {
+      tell(stream, :layout(Layout { number: u32(number), beats: 5, slots: [0] }))
+    }
+
+    began_at = Clock.monotonic()
+    tell(stream, :start)
+    wait(1200ms)
+    expect viewer.stdout().lines().size == 3
+    if each(false, true) { tell(stream, :start) }
+    wait(began_at + 1495ms - Clock.monotonic())
+    expect viewer.stdout().lines().size == 3
+    wait(10ms)
+    expect viewer.stdout() == List.filled_by(4, number => "frame {number} 41d9edff\n").join("")
+  })
+}
+
+const protocol: [u8] = embed "../PROTOCOL.md"
+
+test "the protocol's description asks the same of a controller" {
+  expect protocol.utf8_lossy().contains("**Start.** Only a stream's first start counts")
 }
 
 // Returns the packets that have arrived and haven't been read.
