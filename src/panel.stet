@@ -68,6 +68,21 @@ pub fn Panel.receive(edit self, message: ToPanel, now: MonotonicTime) -> Report?
   // Only `advance` changes the frame on screen.
   claim @shown == old @shown and @on_screen == old @on_screen
 
+  // The first start sets the clock going, and no message touches it after that.
+  claim if message is :start and old @next_due_at is none {
+    @next_due_at == now
+  } else {
+    @next_due_at == old @next_due_at
+  }
+
+  // A later start changes nothing at all, and nor does a copy of a layout that's queued or shown.
+  claim if message is :start and old @next_due_at is not none { identical(self, old self) }
+  claim if message is :layout(layout)
+      and (layout.number < @shown
+        or any queued in old @queue { queued.layout.number == layout.number }) {
+    identical(self, old self)
+  }
+
   match message {
     :load(load) => Report { shown: @shown, receipt: try @store(load) }
     :layout(layout) => Report { shown: @shown, receipt: try @enqueue(layout, now) }
