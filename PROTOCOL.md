@@ -32,8 +32,11 @@ streams share its link for up to 10 seconds.
 - **Load.** Store the pixels only if the version is higher than the slot's. Either way, report the
   slot and the version that it now has.
 - **Layout.** Frames are numbered from 0. Keep a layout if its frame is one of the next 8 to be shown,
-  and report its number. Do the same for a frame that's already been shown, but don't keep it.
-- **Start.** Show frame 0. The server sends this once it has filled the slots and the queue.
+  and report its number. Do the same for a frame that's already been kept or shown, but don't keep it
+  again.
+- **Start.** Only a stream's first start counts: show frame 0. Ignore any later one, which changes neither
+  the frame on screen nor when the next is due. The server sends a start once it has filled the slots and
+  the queue, and repeats it, so a copy can come when frame 0's slots have other tiles.
 - **Ping.** Do nothing. The server sends one after a second with nothing else to say.
 
 A run of several laps looks like one long animation. The welcome counts all its frames, and their

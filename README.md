@@ -106,7 +106,9 @@ These limits apply to every rule:
 - A frame is released only when each of its tiles is confirmed in the slot that its layout names, and
   no such slot is overwritten until the panel has reported a later frame (src/ledger.stet).
 - During a stream, a panel's slot only ever changes to a newer version. The panel shows frames in
-  order and skips none. It shows the next one as soon as it's due and in its queue (src/panel.stet).
+  order and skips none. It shows the next one as soon as it's due and in its queue. Only the first
+  start sets its clock, and a later start, or a copy of a layout that it has, changes nothing
+  (src/panel.stet).
 - However one stream's messages are lost, delayed, repeated or reordered, each cell of the frame on
   screen shows the tile that the animation has there (src/world.stet).
 - An animation that's accepted never gets stuck for lack of a free slot. Once the panel has reported every
@@ -114,10 +116,9 @@ These limits apply to every rule:
   src/stream.stet).
 - Every packet reads back as it was written (src/wire.stet).
 
-That the panel queues each frame that arrives is only tested. So is keeping to the beat when a packet
-is repeated, and getting back in time after the link has held packets up. So is playing again after
-losses, within one wait for a repeat (see NOTES.md) and a few round trips of the last one, and that slow
-answers cause few repeats.
+That the panel queues each frame that arrives is only tested. So is getting back in time after the link
+has held packets up, and that slow answers cause few repeats. So is playing again once losses stop, which
+takes at most one wait for a repeat (see NOTES.md), a few round trips, and the time to send what's missing.
 
 **Other streams' packets (3).** These are proved:
 - The panel takes a welcome only if it has the random number (the nonce) that the panel drew to join.
