@@ -499,13 +499,16 @@ test "the dark frame comes even if the last frame is black" {
   })
 }
 
+// In the second case, frame 1 needs as many slots as the dark frame, and is played first.
 test "a run is refused if its last frame leaves no slot for the black tile" {
   command = "{each("check letters", "serve letters --listen 127.0.0.1:8090")} {letters_options}"
-  with_file("letters", letters_file(["a b"], bright), () => {
-    expect run_command("{command} --slots 2 --end-dark") == CommandResult {
-      exit_code: 2,
-      stderr: "tiles: it takes 3 slots to put frame 1 on screen, counting those of any frame before it\n",
-    }
+  (blocks, reason) = each(
+    ("a b", "the dark frame of --end-dark on screen, counting those of the frame before it"),
+    ("a a,b c", "frame 1 on screen, counting those of any frame before it"),
+  )
+  with_file("letters", letters_file(blocks.split(',').list(), bright), () => {
+    expect run_command("{command} --slots 2 --end-dark")
+      == CommandResult { exit_code: 2, stderr: "tiles: it takes 3 slots to put {reason}\n" }
   })
 }
 
