@@ -41,6 +41,9 @@ pub fn Setup.new(
     result.show.animation == pattern and result.length == length and result.fps == fps
   }
 
+  // Staff can find any frame that a refusal gives the number of.
+  claim if fails TooFewSlots(refusal) { refusal.frame < pattern.file_frames().size }
+
   show = Run.new(pattern, length.lap_count(pattern, fps))
   fullest = show.fullest_frame()
   needed = show.slots_needed_for(fullest)
