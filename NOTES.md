@@ -1,15 +1,14 @@
 # Notes
 
 ## Open questions
-- **Is it right to refuse `--end-dark` when the last frame fills every slot, and none is black?** The
-  black tile then has nowhere to go, since rule 2 keeps the last frame's slots until it's replaced. So
-  we refuse the run, like any other that doesn't fit, though it plays without the option. The refusal
-  gives the dark frame's number, and one more slot cures it.
+There are none.
 
 The owner has decided these:
 - **A released frame needs its slots until the next one has replaced it on screen.** A controller has
   no frame buffer, and lights its pixels straight from the slots. Two neighboring frames therefore have
   to fit in the slots together, and a run in which they don't is refused.
+- **`--end-dark` is refused when the last frame fills every slot, and none is black.** The black tile
+  then has nowhere to go, since rule 2 keeps the last frame's slots until it's replaced.
 - **In a passage that outruns the link, we wait, and skip nothing.** The frame on screen stays there,
   and the rest of the run plays that much later.
 - **Panels don't play in step.** Each plays the run's laps from the first frame when it joins, and has
@@ -23,7 +22,9 @@ The owner has decided these:
   it had planned, and then a packet about once a second.
 - **A load doesn't wait for a quieter moment.** We load whenever the link is free. A tile that takes
   longer to send than the 8 queued frames last then holds up their successors, even if a long still
-  frame comes before it's needed. The forecast reports that.
+  frame comes before it's needed. The forecast reports that. The dark frame's black tile loads as early
+  as any other.
+- **A speed below the suggested one may be late.** Staff should check the speed that they pick.
 - **The network is trusted.** One host can take all 1,024 places, or keep a panel from joining by
   sending 4,096 hellos between that panel's hello and its first report.
 

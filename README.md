@@ -47,8 +47,8 @@ A run's last frame stays lit when it's over. To leave the panels dark, add `--en
 `serve`. One more frame, all black and one beat long, then follows the last lap and any closing. The
 file needs no black tile, but unless the last frame has one, it has to leave a slot free for it.
 The dark frame counts toward the slots, the loads and the time to start, and not toward the forecast's
-first line, `--for` or the limit on beats. If it's late or doesn't fit, its number is one past the
-file's last frame, and it's part of the last lap.
+first line, `--for` or the limit on beats. If it's late, its number is one past the file's last frame,
+and it's part of the last lap. If it doesn't fit, a refusal calls it "the dark frame of --end-dark".
 
 Serve it, and in another terminal, watch it on a stand-in for a panel:
 
@@ -180,13 +180,15 @@ src/main.stet):
 - However one stream's messages are lost, delayed, repeated or reordered, once the panel has shown as
   many frames as its welcome gave, every pixel is black. No late packet of that stream lights it again.
 - The dark frame's beat counts toward neither a time nor the 10,000,000 beats.
+- A refusal for lack of slots picks out a frame by number only if the file has that frame, and the dark
+  frame only if the run ends dark (src/setup.stet).
 
 This doesn't say that a panel is dark by any given time. One that loses the server for 10 seconds stays
 lit, and plays the whole run again once it can join. One that's restarted plays it again too, even
 after it has gone dark. Stopping the server doesn't darken a panel.
 
 That the forecast's first line doesn't change is only tested. So are the number and lap given for a late
-dark frame, and the suggested speed.
+dark frame, the suggested speed, and a refusal's wording.
 
 **A row too many (12)** is only tested, on drawn lines after tiles and frames.
 

@@ -16,12 +16,16 @@ pub type Setup {
   claim animation.fits(@show.frames, @slot_count)
   claim @show.lap_count == @length.lap_count(@show.animation, @fps)
 
-// `frame` is a number in the file.
-pub data TooFewSlots { frame: Size, needed: Int }
+pub type FrameName = in_file(number: Size) | dark
+
+pub data TooFewSlots { frame: FrameName, needed: Int }
 
 TooFewSlots is Shown {
   fn text(self) -> LogLine {
-    "it takes {@needed} slots to put frame {@frame} on screen, counting those of any frame before it"
+    match @frame {
+      :in_file(number) => "it takes {@needed} slots to put frame {number} on screen, counting those of any frame before it"
+      :dark => "it takes {@needed} slots to put the dark frame of --end-dark on screen, counting those of the frame before it"
+    }
   }
 }
 
@@ -41,14 +45,21 @@ pub fn Setup.new(
     result.show.animation == pattern and result.length == length and result.fps == fps
   }
 
-  // Staff can find any frame that a refusal gives the number of.
-  claim if fails TooFewSlots(refusal) { refusal.frame < pattern.file_frames().size }
+  // Staff can find any frame that a refusal names.
+  claim if fails TooFewSlots(refusal) {
+    match refusal.frame {
+      :in_file(number) => number < pattern.file_frames().size
+      :dark => pattern.ends_dark
+    }
+  }
 
   show = Run.new(pattern, length.lap_count(pattern, fps))
   fullest = show.fullest_frame()
   needed = show.slots_needed_for(fullest)
   if needed > slot_count {
-    fail TooFewSlots { frame: show.file_number(fullest), needed }
+    number = show.file_number(fullest)
+    frame: FrameName = if number < pattern.file_frames().size { :in_file(number) } else { :dark }
+    fail TooFewSlots { frame, needed }
   }
 
   Setup { show, slot_count, link, fps, length }

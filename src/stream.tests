@@ -64,7 +64,7 @@ test "a ping comes after a second with nothing to say, even if the link was lent
 
 test "an animation is refused if two neighboring frames don't fit together" {
   expect Setup.new(lettered("aa ab cd cc"), 3, lan, 10) fails setup.TooFewSlots {
-    frame: 2,
+    frame: :in_file(2),
     needed: 4,
   }
 }
@@ -73,21 +73,24 @@ test "with several laps, a lap's last frame and its first have to fit together t
   show = lettered("aa ab bc cd dd", lap: animation.Lap { start: 1, end: 4 })
   expect Setup.new(show, 3, lan, 10, :laps(1)).show.slots_needed() == 3
   expect Setup.new(show, 3, lan, 10, :laps(each(2, 1000))) fails setup.TooFewSlots {
-    frame: 1,
+    frame: :in_file(1),
     needed: 4,
   }
 }
 
 test "a refusal gives the file's number for a frame of the closing" {
   show = lettered("aa ab cd", lap: animation.Lap { start: 0, end: 2 })
-  expect Setup.new(show, 3, lan, 10, :laps(7)) fails setup.TooFewSlots { frame: 2, needed: 4 }
+  expect Setup.new(show, 3, lan, 10, :laps(7)) fails setup.TooFewSlots {
+    frame: :in_file(2),
+    needed: 4,
+  }
 }
 
 test "the black tile has to fit beside the last frame's" {
   show = ending_dark(lettered("aa ab"))
   expect Setup.new(show, 3, lan, 10, :laps(each(1, 4))).show.slots_needed() == 3
   expect Setup.new(show, 2, lan, 10, :laps(each(1, 4))) fails setup.TooFewSlots {
-    frame: 2,
+    frame: :dark,
     needed: 3,
   }
 }
