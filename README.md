@@ -39,9 +39,22 @@ A line has the file's frame numbers and the run's times. Passages that begin at 
 file, end at the same frame and cross as many seams share a line, which describes the one with the
 greatest delay, or the earliest of those. Lines come in the order of their earliest passages.
 
-Every frame of the run is rehearsed, so a long one takes a few seconds before `serve` listens. Twelve
-hours of a one-minute pattern, at 30 fps on a 24 by 12 grid, took 2 to 10 seconds and 25 MB to check,
-and the same memory to serve. A run of 10,000,000 frames can take a few hundred MB to forecast.
+Every frame of the run is rehearsed, and nothing is estimated, so `check` and `serve` both take time over
+a long run. That's up to about 2 seconds for each million frames, 1.5 seconds for each million loads, and
+a second for each month of playing. If a passage is late, `check` also rehearses up to ten lower speeds
+to suggest one, on several cores where it can. These were measured on four cores, with a grid of 40 by 30:
+
+| Run | Tiles in a frame | Loads | `check` took |
+|-|-|-|-|
+| 12 hours at 60 fps | 48 | 260,000 | 3 s, or 5 s with a speed to suggest |
+| 12 hours at 60 fps | 200 | 260,000 | 5 s |
+| 12 hours at 60 fps | 48, of which 4 are new | 10 million | 12 s |
+| 1 hour at 60 fps | 128, all new | 28 million | 41 s |
+| 10,000,000 frames at 1,000 fps | 200 | 1 million | 50 s, with a speed to suggest |
+
+The slowest kind of run is one that loads many tiles in every frame. With 128 new in each, twelve hours
+would take about 8 minutes, and the longest run that's allowed half an hour, before any search for a speed.
+The twelve-hour runs took under 70 MB, and one of 10,000,000 frames can take a few hundred MB.
 
 A run's last frame stays lit when it's over. To leave the panels dark, add `--end-dark` to `check` and
 `serve`. One more frame, all black and one beat long, then follows the last lap and any closing. The
@@ -153,7 +166,7 @@ proved (src/forecast.stet, src/main.stet):
 
 That the rehearsal is true to life is only tested, against the real commands on a simulated slow link.
 So are the frames' due times, what makes passages alike, the wording and order of the lines, the
-suggested speed, and that `serve` prints the forecast.
+suggested speed, how long a forecast takes, and that `serve` prints it.
 
 **The link's speed (7).** It's proved that whenever a stream gives out a datagram, the link has had time
 for any run of those just before it, but for 5 ms of catching up (src/link.stet). That counts repeats,
