@@ -150,7 +150,6 @@ simd fn slots_of_cells(cells: [u8], homes: [u8]) -> List<u8> {
 
   var slots = List.filled(cells.size, u8(0))
   for first in 0..homes.size by 64 {
-    invariant slots.size == cells.size
     invariant every i, cell in cells { cell >= first or slots[i] == homes[cell] }
 
     var part = [u8(0); 64]

@@ -128,7 +128,6 @@ fn find_furthest(edit next_uses: List<Size>, ledger: Ledger, frame: Size) -> Siz
 
   var found: Size? = none, furthest = frame
   for slot in 0..ledger.slots.size {
-    invariant remembers(next_uses, ledger, ledger.slots)
     invariant every other in 0..slot { needed_at(ledger, ledger.slots[other].tile) <= furthest }
     invariant if found is some(best) {
       best < slot
