@@ -175,7 +175,7 @@ same address and port (src/stream.stet, src/hub.stet). That the server then send
 is only tested. A panel that comes back on another port has two streams for a while, and answers to an
 address that has no stream aren't paced (see NOTES.md).
 
-**Laps (8 and 9).** These are proved (src/laps.stet, src/setup.stet, src/world.stet):
+**Laps (3 and 8).** These are proved (src/laps.stet, src/setup.stet, src/world.stet):
 - A run has the frames, and finds the same next use of each tile, as one long file with the opening,
   every lap and the closing would. The proofs above are about that file, so they hold across seams,
   and no packet from an earlier lap can change what a later one shows.
@@ -186,7 +186,7 @@ address that has no stream aren't paced (see NOTES.md).
 That the loads and the late frames are exactly the long file's is only tested, on random patterns. So is
 the frame that a refusal names.
 
-**Going dark (10 and 11).** These are proved (src/animation.stet, src/laps.stet, src/world.stet,
+**Going dark (9).** These are proved (src/animation.stet, src/laps.stet, src/world.stet,
 src/main.stet):
 - A run ends dark just when `--end-dark` is set. It's then the artist's run, whole, followed by one
   black frame of one beat. A tile is added only if the file has no black one.
@@ -203,7 +203,7 @@ after it has gone dark. Stopping the server doesn't darken a panel.
 That the forecast's first line doesn't change is only tested. So are the number and lap given for a late
 dark frame, the suggested speed, and a refusal's wording.
 
-**A row too many (12)** is only tested, on drawn lines after tiles and frames.
+**A row too many (10)** is only tested, on drawn lines after tiles and frames.
 
 **Checked as it runs.** Indexes and sums that the compiler can't prove safe are checked each time, as
 is that a frame names only its animation's tiles. A failed check stops the program, so a slot's version

@@ -203,7 +203,7 @@ pub fn Run.fullest_frame(self) -> Size {
 
 pub fn Run.slots_needed(self) -> Int { @slots_needed_for(@fullest_frame()) }
 
-// Rule 11. A run that ends dark is the artist's run, whole, and then one dark frame.
+// Rule 9. A run that ends dark is the artist's run, whole, and then one dark frame.
 pub proof fn goes_dark_only_at_the_end(run: Run) {
   require run.animation.ends_dark
 

@@ -90,7 +90,7 @@ pub fn World.picture(self) -> List<Pixels> {
       }
   }
 
-  // Rule 10. Once the panel has shown as many frames as its welcome gave, all of it is black.
+  // Rule 9. Once the panel has shown as many frames as its welcome gave, all of it is black.
   claim if show.animation.ends_dark and @panel.shown == @panel.welcome.frame_count {
     result.size == show.animation.shape.cell_count()
       and every pixels in result { animation.is_black(pixels, show.animation.shape) }
