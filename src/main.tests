@@ -630,3 +630,105 @@ test "a cut whose loads are lost again and again doesn't then wait for one tile 
     expect numbers == [2] and delay_ms < limit_ms
   })
 }
+
+const twins = """
+  tile-size 1 1
+  grid 2 1
+  color r ff0000
+  color k 000000
+  tile a
+  r
+  tile twin
+  r
+  tile spare
+  k
+  frame 3
+  a twin
+
+  """
+
+test "a run with too many beats and too few slots is refused for its beats" {
+  (lap_count, reason) = each(
+    (5_000_001, "a run of several laps can't have more than 10,000,000 beats"),
+    (5_000_000, "it takes 4 slots to put frame 1 on screen, counting those of any frame before it"),
+  )
+  with_file("letters", letters_file(["a b", "c d"], bright), () => {
+    expect run_command("check letters {letters_options} --slots 3 --laps {lap_count}")
+      == CommandResult { exit_code: 2, stderr: "tiles: {reason}\n" }
+  })
+}
+
+test "tiles that look the same count once, and an unused one counts but isn't loaded" {
+  with_file("twins", twins, () => {
+    expect run_command("check twins {letters_options} --slots 1") == CommandResult {
+      stdout: """
+        1 frame and 2 tiles, lasting 0:00.600 at 5 fps.
+        It needs 1 of the 1 slots, makes 1 load, and starts after 28 ms.
+        Every frame is on time.
+
+        """,
+    }
+  })
+}
+
+test "a black tile of the file's that no frame uses still needs a slot for the dark frame" {
+  with_file("twins", twins, () => {
+    expect run_command("check twins {letters_options} --slots 1 --end-dark") == CommandResult {
+      exit_code: 2,
+      stderr: "tiles: it takes 2 slots to put the dark frame of --end-dark on screen, counting those of the frame before it\n",
+    }
+  })
+}
+
+test "a black tile of the file's that no frame uses is loaded for the dark frame" {
+  with_file("twins", twins, () => {
+    serving =
+      start_command("serve twins --listen 127.0.0.1:8090 {letters_options} --slots 2 --end-dark")
+    wait(1s)
+    expect serving.stdout().lines()[..2] == [
+      "1 frame and 2 tiles, lasting 0:00.600 at 5 fps.",
+      "It needs 2 of the 2 slots, makes 2 loads, and starts after 29 ms.",
+    ]
+    expect run_command("panel --server 127.0.0.1:8090 --slots 256") == showing("red black")
+  })
+}
+
+test "a time may be given in minutes and seconds" {
+  with_files(() => {
+    expect run_command("check illusions {example_options} --fps 17 --for {each("1m30s", "90s")}")
+      == CommandResult {
+        stdout: """
+          33 frames and 25 tiles in 9 laps, lasting 1:38.470 at 17 fps.
+          It needs 6 of the 12 slots, makes 225 loads, and starts after 1,156 ms.
+          Every frame is on time.
+
+          """,
+      }
+  })
+}
+
+const full_closing: [Str] = ["a a", "loop", "b b", "end", "c d"]
+
+test "a closing that needs as many slots as the dark frame is refused by its number in the file" {
+  with_file("letters", letters_file(full_closing, bright), () => {
+    expect run_command("check letters {letters_options} --slots 2 --laps 9 --end-dark")
+      == CommandResult {
+        exit_code: 2,
+        stderr: "tiles: it takes 3 slots to put frame 2 on screen, counting those of any frame before it\n",
+      }
+  })
+}
+
+test "the forecast of a run that ends dark covers its opening, laps and closing" {
+  with_file("letters", letters_file(full_closing, bright), () => {
+    expect run_command("check letters {letters_options} --slots 3 --laps 9 --end-dark")
+      == CommandResult {
+        stdout: """
+          3 frames and 4 tiles in 9 laps, lasting 0:02.200 at 5 fps.
+          It needs 3 of the 3 slots, makes 5 loads, and starts after 32 ms.
+          Every frame is on time.
+
+          """,
+      }
+  })
+}
