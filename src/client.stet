@@ -64,7 +64,7 @@ fn join(socket: net.Socket, slot_count: SlotCount) -> Welcome {
 }
 
 // Returns true at the end of the animation, or false if the server goes silent first.
-fn follow(socket: net.Socket, edit panel: Panel, show: fn(Panel, Change)) -> Bool {
+fn follow(socket: net.Socket, edit panel: Panel, on_frame: fn(Panel, Change)) -> Bool {
   // The panel is given only messages that came with its own stream's id.
   claim before Panel.receive(target, message, _) {
     last receive(_, token, _) returned some(arrived)
@@ -89,7 +89,7 @@ fn follow(socket: net.Socket, edit panel: Panel, show: fn(Panel, Change)) -> Boo
     }
 
     if panel.advance(now) is some(change) {
-      show(panel, change)
+      on_frame(panel, change)
       report_due_at = now
     }
 
@@ -105,12 +105,12 @@ fn follow(socket: net.Socket, edit panel: Panel, show: fn(Panel, Change)) -> Boo
   }
 }
 
-// Calls `show` as each frame goes on screen, and returns when the last one is over.
-pub fn play(host: Host, port: net.Port, slot_count: SlotCount, show: fn(Panel, Change)) {
+// Calls `on_frame` as each frame goes on screen, and returns when the last one is over.
+pub fn play(host: Host, port: net.Port, slot_count: SlotCount, on_frame: fn(Panel, Change)) {
   :ok(socket) = Udp.connect(host, port) else fail Trouble.unreachable
   loop {
     var panel = Panel.new(join(socket, slot_count), slot_count)
-    if follow(socket, edit panel, show) { return }
+    if follow(socket, edit panel, on_frame) { return }
     Log.line("the server went silent, so the panel is joining again")
   }
 }

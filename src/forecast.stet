@@ -109,7 +109,7 @@ fn find_passages(frames: [Timing]) -> List<Passage> {
 
 pub fn Forecast.of(setup: Setup) -> Forecast {
   spec rehearsed = rehearsal.play(setup).frames
-  claim lists_late_frames(result.passages, rehearsed, setup.show.frames.size)
+  claim lists_late_frames(result.passages, rehearsed, setup.run.frames.size)
 
   // Staff get the all-clear only if no frame is late, by however little.
   claim result.passages.is_empty() == every frame in rehearsed { frame.late_by <= 0s }
@@ -122,8 +122,7 @@ pub fn Forecast.of(setup: Setup) -> Forecast {
 fn keeps_time_at(setup: Setup, fps: Fps, lap_limit: Int? = none) -> Bool {
   slower = setup.at_speed(fps) catch _ { panic("a lower speed takes no more laps") }
   var trial = Rehearsal.new(slower)
-  while trial.next_frame() is some(change)
-      and slower.show.seams_before(change.number) != lap_limit {
+  while trial.next_frame() is some(change) and slower.run.seams_before(change.number) != lap_limit {
     if change.late_by > 0s { return false }
   }
 
@@ -146,7 +145,7 @@ const telling_laps = 3
 // Guesses from a run's first laps which speeds the search will have to rehearse to the end.
 fn promising_speeds(setup: Setup) -> List<Fps> {
   var speeds = List<Fps>()
-  if setup.show.lap_count <= telling_laps { return speeds }
+  if setup.run.lap_count <= telling_laps { return speeds }
   _ = search_below(setup.fps, fps => {
     starts_well = keeps_time_at(setup, fps, telling_laps)
     if starts_well { speeds.push(fps) }
@@ -174,9 +173,9 @@ fn printed_ms(delay: Duration) -> Int { delay.round_up(1ms).ms() }
 fn delay_text(delay: Duration) -> Text { "{printed_ms(delay).with_commas()} ms" }
 
 // The frames are the file's, so that staff can find them, and the times are the run's.
-fn Passage.line(self, show: Run) -> Text {
-  first = show.file_number(@first_frame)
-  last = show.file_number(@last_frame)
+fn Passage.line(self, run: Run) -> Text {
+  first = run.file_number(@first_frame)
+  last = run.file_number(@last_frame)
   if @late_frames == 1 {
     return "frame {first} at {clock_text(@starts_at)}: late by {delay_text(@delay)}"
   }
@@ -188,11 +187,11 @@ fn Passage.line(self, show: Run) -> Text {
 // Where a passage is in the file. Those with the same place are alike, and share a line.
 data Place { first_frame: Size, last_frame: Size, seams_crossed: Int }
 
-fn Passage.place(self, show: Run) -> Place {
+fn Passage.place(self, run: Run) -> Place {
   Place {
-    first_frame: show.file_number(@first_frame),
-    last_frame: show.file_number(@last_frame),
-    seams_crossed: show.seams_before(@last_frame) - show.seams_before(@first_frame),
+    first_frame: run.file_number(@first_frame),
+    last_frame: run.file_number(@last_frame),
+    seams_crossed: run.seams_before(@last_frame) - run.seams_before(@first_frame),
   }
 }
 
@@ -216,56 +215,56 @@ fn Group.of(alike: [Passage]) -> Group {
 }
 
 // The groups are in the order of their earliest passages.
-fn find_groups(passages: [Passage], show: Run) -> List<Group> {
+fn find_groups(passages: [Passage], run: Run) -> List<Group> {
   // Each passage is in just one group, which sums up all those in the same place.
   claim every passage in passages {
-    any group in result { group.worst.place(show) == passage.place(show) }
+    any group in result { group.worst.place(run) == passage.place(run) }
   }
 
   claim every i, group in result {
-    every earlier in result[..i] { earlier.worst.place(show) != group.worst.place(show) }
+    every earlier in result[..i] { earlier.worst.place(run) != group.worst.place(run) }
   }
 
   claim every group in result {
-    sums_up(group, passages.filter(passage => passage.place(show) == group.worst.place(show)))
+    sums_up(group, passages.filter(passage => passage.place(run) == group.worst.place(run)))
   }
 
-  by_place = passages.group_by(passage => passage.place(show))
+  by_place = passages.group_by(passage => passage.place(run))
   prove every place, alike in by_place {
-    alike == passages.filter(passage => passage.place(show) == place)
+    alike == passages.filter(passage => passage.place(run) == place)
   }
 
   groups = by_place.map((_, alike) => Group.of(alike))
   prove every i, entry in by_place.entry_list() { sums_up(groups[i], entry.value) }
-  prove every i, entry in by_place.entry_list() { groups[i].worst.place(show) == entry.key }
+  prove every i, entry in by_place.entry_list() { groups[i].worst.place(run) == entry.key }
   groups
 }
 
-fn Group.line(self, show: Run) -> Text {
-  first = show.seams_before(@worst.first_frame) + 1
-  last = show.seams_before(@worst.last_frame) + 1
+fn Group.line(self, run: Run) -> Text {
+  first = run.seams_before(@worst.first_frame) + 1
+  last = run.seams_before(@worst.last_frame) + 1
   span = if first == last { "lap {first}" } else { "laps {first} to {last}" }
   others = if @count == 1 { "" } else { ", and {(@count - 1).with_commas()} more like it" }
-  "{@worst.line(show)} ({span}{others})"
+  "{@worst.line(run)} ({span}{others})"
 }
 
 pub fn Forecast.lines(self, setup: Setup) -> List<Text> {
   // The third line is the verdict. Each passage has a line after it, or with several laps, each
   // group of them has.
   claim result.size >= 3 and (result[2] == "Every frame is on time.") == @passages.is_empty()
-  claim if setup.show.lap_count == 1 {
+  claim if setup.run.lap_count == 1 {
     result.size == 3 + @passages.size
-      and every i, passage in @passages { result[3 + i] == "  {passage.line(setup.show)}" }
+      and every i, passage in @passages { result[3 + i] == "  {passage.line(setup.run)}" }
   } else {
-    groups = find_groups(@passages, setup.show)
+    groups = find_groups(@passages, setup.run)
     result.size == 3 + groups.size
-      and every i, group in groups { result[3 + i] == "  {group.line(setup.show)}" }
+      and every i, group in groups { result[3 + i] == "  {group.line(setup.run)}" }
   }
 
-  show = setup.show
-  frames = show.animation.file_frames().size.with_noun("frame", "frames")
-  tiles = show.animation.file_tile_count.with_noun("tile", "tiles")
-  in_laps = if show.lap_count == 1 { "" } else { " in {show.lap_count.with_commas()} laps" }
+  run = setup.run
+  frames = run.animation.file_frames().size.with_noun("frame", "frames")
+  tiles = run.animation.file_tile_count.with_noun("tile", "tiles")
+  in_laps = if run.lap_count == 1 { "" } else { " in {run.lap_count.with_commas()} laps" }
   verdict = match @passages.size {
     0 => "Every frame is on time."
     else => "{@passages.size.with_noun("passage", "passages")} would outrun the link:"
@@ -273,12 +272,12 @@ pub fn Forecast.lines(self, setup: Setup) -> List<Text> {
 
   summary: List<Text> = [
     "{frames} and {tiles}{in_laps}, lasting {clock_text(@length)} at {setup.fps} fps.",
-    "It needs {show.slots_needed()} of the {setup.slot_count} slots, makes {@load_count.with_noun("load", "loads")}, and starts after {delay_text(@warm_up)}.",
+    "It needs {run.slots_needed()} of the {setup.slot_count} slots, makes {@load_count.with_noun("load", "loads")}, and starts after {delay_text(@warm_up)}.",
     verdict,
   ]
-  if show.lap_count == 1 {
-    return summary + @passages.map(passage => "  {passage.line(show)}")
+  if run.lap_count == 1 {
+    return summary + @passages.map(passage => "  {passage.line(run)}")
   }
 
-  summary + find_groups(@passages, show).map(group => "  {group.line(show)}")
+  summary + find_groups(@passages, run).map(group => "  {group.line(run)}")
 }

@@ -54,9 +54,9 @@ test "a frame that's late by a few microseconds is reported, and one that just m
 test "the forecast passes at the suggested speed, and not at the next one up" (seed: u32) {
   var rng = random.new(seed)
   words = List.filled_by(12, _ => "{Char('a' + u8(rng.below(9)))}{Char('a' + u8(rng.below(9)))}")
-  show = lettered(words.join(" "), tile_side: rng.between(1, 20))
+  animation = lettered(words.join(" "), tile_side: rng.between(1, 20))
   line = Link { speed: rng.between(9600, 200_000), round_trip: 1ms * rng.between(5, 100) }
-  var setup = Setup.new(show, Run.new(show).slots_needed() + rng.below(3), line, 1000)
+  var setup = Setup.new(animation, Run.new(animation).slots_needed() + rng.below(3), line, 1000)
   suggested = slower_speed(setup) else 0
   for fps in max(suggested, 1)..=suggested + 1 {
     setup = setup.at_speed(fps)
@@ -81,17 +81,18 @@ test "with many laps, the suggested speed is the one that halving finds from who
 }
 
 test "a speed isn't suggested if only the closing is late at it" {
-  show = lettered("a a b c", 20, Lap { start: 0, end: 2 })
-  setup = Setup.new(show, 2, Link { speed: 100_000, round_trip: 10ms }, 30, :laps(50))
+  animation = lettered("a a b c", 20, Lap { start: 0, end: 2 })
+  setup = Setup.new(animation, 2, Link { speed: 100_000, round_trip: 10ms }, 30, :laps(50))
   expect promising_speeds(setup).has(29) and slower_speed(setup) == 7
 }
 
 // One lap of this keeps time at 10 fps, and two don't above 7 fps.
 test "with a time, each speed that's tried has the laps that it would take" {
   (length, fps) = each((laps.Length.laps(2), 7), (:at_least(1400ms), 10), (:at_least(1401ms), 9))
-  show = lettered("a {"b ".repeat(12)}c", 20)
-  expect slower_speed(Setup.new(show, 2, Link { speed: 100_000, round_trip: 10ms }, 30, length))
-    == fps
+  animation = lettered("a {"b ".repeat(12)}c", 20)
+  expect slower_speed(
+    Setup.new(animation, 2, Link { speed: 100_000, round_trip: 10ms }, 30, length)
+  ) == fps
 }
 
 test "the suggested speed is the fastest that leaves time for each load" {
@@ -107,8 +108,8 @@ test "no speed is suggested if even the slowest is too fast" {
 // Takes each passage's first and last frames in the run, and its delay. Frame 0 is the opening, the
 // lap has the file's frames 1 to 10, and frame 11 is the closing. Each lasts for a second.
 fn lines_for(passages: [(Size, Size, Duration)]) -> List<Text> {
-  show = lettered("a ".repeat(12), lap: Lap { start: 1, end: 11 })
-  setup = Setup.new(show, 1, Link { speed: 9600, round_trip: 0s }, 1, :laps(2000))
+  animation = lettered("a ".repeat(12), lap: Lap { start: 1, end: 11 })
+  setup = Setup.new(animation, 1, Link { speed: 9600, round_trip: 0s }, 1, :laps(2000))
   found = passages.map(((first_frame, last_frame, delay)) => Passage {
     first_frame,
     last_frame,
@@ -171,8 +172,8 @@ test "a later lap can be late where the first isn't" {
     (1, "Every frame is on time."),
     (2, "  frames 0 to 1 at 0:01.400 to 0:01.500: 2 late, by 79 ms in all (lap 2)"),
   )
-  show = lettered("a {"b ".repeat(12)}c", 20)
-  setup = Setup.new(show, 2, Link { speed: 100_000, round_trip: 10ms }, 10, :laps(lap_count))
+  animation = lettered("a {"b ".repeat(12)}c", 20)
+  setup = Setup.new(animation, 2, Link { speed: 100_000, round_trip: 10ms }, 10, :laps(lap_count))
   expect Forecast.of(setup).lines(setup)[1 + lap_count] == last_line
 }
 

@@ -108,7 +108,7 @@ pub fn Hub.receive(edit self, peer: Peer, id: u64, report: Report, now: Monotoni
       and @offers.items() == (old @offers).items().filter(offer => offer.peer != peer)
       and @sessions.get(peer) is some(session)
       and session.id == id
-      and ledger.is_blank(session.stream.ledger, @setup.show)
+      and ledger.is_blank(session.stream.ledger, @setup.run)
   }
 
   // An offer that's less than ten seconds old is honored, if there's room.

@@ -1,6 +1,6 @@
 // A run: an animation's opening, its lap some number of times, and its closing. Its frames are
 // numbered as if they were written out in one long file, but only the animation's own are stored.
-import ./animation { Animation, Frame, Lap, TileId }
+import ./animation { Animation, Frame, Lap, TileId, first_use, fits, is_dark_frame, tiles_around }
 import ./wire { Fps }
 
 const max_beats = 10_000_000  // for a run of several laps
@@ -34,14 +34,14 @@ pub spec fn repeated(frames: [Frame], count: Int) -> [Frame] {
 }
 
 // The beats of the opening, every lap and the closing. The dark frame's isn't among them.
-pub spec fn run_beats(show: Animation, lap_count: Int) -> Int {
-  beats_of(written_out(show.file_frames(), show.lap, lap_count))
+pub spec fn run_beats(animation: Animation, lap_count: Int) -> Int {
+  beats_of(written_out(animation.file_frames(), animation.lap, lap_count))
 }
 
 spec fn beats_of(frames: [Frame]) -> Int { frames.sum(frame => Int(frame.beats)) }
 
-pub spec fn is_short_enough(show: Animation, lap_count: Int) -> Bool {
-  lap_count == 1 or run_beats(show, lap_count) <= 10_000_000
+pub spec fn is_short_enough(animation: Animation, lap_count: Int) -> Bool {
+  lap_count == 1 or run_beats(animation, lap_count) <= 10_000_000
 }
 
 pub data TooManyBeats {}
@@ -55,27 +55,28 @@ TooManyBeats is Shown {
 fn beats_in(frames: [Frame]) -> Int { frames.sum(frame => Int(frame.beats)) }
 
 // For a time, returns the fewest whole laps with which the run lasts that long.
-pub fn Length.lap_count(self, show: Animation, fps: Fps) -> LapCount {
+pub fn Length.lap_count(self, animation: Animation, fps: Fps) -> LapCount {
   claim match self {
     :laps(count) => result == count
-    :at_least(time) => lasts(run_beats(show, result), fps, time)
-      and every fewer in 1..result { not lasts(run_beats(show, fewer), fps, time) }
+    :at_least(time) => lasts(run_beats(animation, result), fps, time)
+      and every fewer in 1..result { not lasts(run_beats(animation, fewer), fps, time) }
   }
 
   prove every count: LapCount {
-    run_beats(show, count)
-      == beats_of(show.file_frames())
-        + (count - 1) * beats_of(show.frames[show.lap.start..show.lap.end])
+    run_beats(animation, count)
+      == beats_of(animation.file_frames())
+        + (count - 1) * beats_of(animation.frames[animation.lap.start..animation.lap.end])
   } by {
-    beats_add_up(show, count)
+    beats_add_up(animation, count)
   }
 
   match self {
     :laps(count) => count
     :at_least(time) => {
       missing_beats = Int((i128(time.micros()) * fps + 999_999).floor_div(1_000_000))
-        - beats_in(show.file_frames())
-      1 + max(missing_beats, 0).ceil_div(beats_in(show.frames[show.lap.start..show.lap.end]))
+        - beats_in(animation.file_frames())
+      1 + max(missing_beats, 0)
+        .ceil_div(beats_in(animation.frames[animation.lap.start..animation.lap.end]))
     }
   }
 }
@@ -84,22 +85,24 @@ spec fn lasts(beats: Int, fps: Int, time: Duration) -> Bool {
   beats * 1_000_000 >= time.micros() * fps
 }
 
-pub fn Run.new(show: Frozen<Animation>, lap_count: LapCount = 1) -> Run fails TooManyBeats {
-  claim succeeds == is_short_enough(show, lap_count)
-  claim if succeeds { result.animation == show and result.lap_count == lap_count }
+pub fn Run.new(animation: Frozen<Animation>, lap_count: LapCount = 1) -> Run fails TooManyBeats {
+  claim succeeds == is_short_enough(animation, lap_count)
+  claim if succeeds {
+    result.animation == animation and result.lap_count == lap_count
+  }
 
-  proof beats_add_up(show, lap_count)
-  lap = show.lap
-  repeated_beats = i128(lap_count - 1) * beats_in(show.frames[lap.start..lap.end])
-  if lap_count > 1 and repeated_beats + beats_in(show.file_frames()) > max_beats {
+  proof beats_add_up(animation, lap_count)
+  lap = animation.lap
+  repeated_beats = i128(lap_count - 1) * beats_in(animation.frames[lap.start..lap.end])
+  if lap_count > 1 and repeated_beats + beats_in(animation.file_frames()) > max_beats {
     fail TooManyBeats {}
   }
 
   Run {
-    animation: show,
+    animation: animation,
     lap_count,
-    frame_count: show.frames.size + (lap_count - 1) * lap.size(),
-    frames: proof_only(written_out(show.frames, lap, lap_count)),
+    frame_count: animation.frames.size + (lap_count - 1) * lap.size(),
+    frames: proof_only(written_out(animation.frames, lap, lap_count)),
   }
 }
 
@@ -142,7 +145,7 @@ pub fn Run.frame(self, number: Size) -> read Frame {
 // Looks through the rest of this lap, then the next lap if there is one, and then the closing. The
 // planner spends most of its time here, and is a tenth slower if this isn't inline.
 pub inline fn Run.next_use(self, tile: TileId, start: Size) -> Size {
-  claim result == animation.first_use(@frames, tile, start)
+  claim result == first_use(@frames, tile, start)
 
   lap = @animation.lap
   seams = @seams_before(start)
@@ -162,7 +165,7 @@ pub inline fn Run.next_use(self, tile: TileId, start: Size) -> Size {
 
 // A frame stays on screen while the next one's tiles are loaded, so the two have to fit together.
 pub fn Run.slots_needed_for(self, number: Size) -> Int {
-  claim result == animation.tiles_around(@frames, number).size
+  claim result == tiles_around(@frames, number).size
 
   tiles = @frame(number).tiles
   if number == 0 { return tiles.size }
@@ -172,18 +175,18 @@ pub fn Run.slots_needed_for(self, number: Size) -> Int {
 // Returns the first of the frames that need the most slots.
 pub fn Run.fullest_frame(self) -> Size {
   claim result < @frames.size
-  claim animation.fits(@frames, animation.tiles_around(@frames, result).size)
+  claim fits(@frames, tiles_around(@frames, result).size)
   claim every earlier in 0..result {
-    animation.tiles_around(@frames, earlier).size < animation.tiles_around(@frames, result).size
+    tiles_around(@frames, earlier).size < tiles_around(@frames, result).size
   }
 
   lap = @animation.lap
   closing_start = @frame_count - (@animation.frames.size - lap.end)
   var fullest = 0, most = @slots_needed_for(0), number = 0
   while number < @frame_count {
-    invariant 0 <= fullest < @frame_count and most == animation.tiles_around(@frames, fullest).size
+    invariant 0 <= fullest < @frame_count and most == tiles_around(@frames, fullest).size
     invariant every earlier in 0..min(number, @frame_count) {
-      animation.tiles_around(@frames, earlier).size <= most
+      tiles_around(@frames, earlier).size <= most
     }
 
     needed = @slots_needed_for(number)
@@ -207,17 +210,19 @@ pub fn Run.slots_needed(self) -> Int { @slots_needed_for(@fullest_frame()) }
 pub proof fn goes_dark_only_at_the_end(run: Run) {
   require run.animation.ends_dark
 
-  spec show = run.animation
+  spec animation = run.animation
   spec last = run.frames.size - 1
-  claim last >= 0 and run.frames[..last] == written_out(show.file_frames(), show.lap, run.lap_count)
-  claim animation.is_dark_frame(run.frames[last], show.tiles, show.shape)
+  claim last >= 0
+    and run.frames[..last] == written_out(animation.file_frames(), animation.lap, run.lap_count)
+  claim is_dark_frame(run.frames[last], animation.tiles, animation.shape)
 }
 
-proof fn beats_add_up(show: Animation, lap_count: Int) {
+proof fn beats_add_up(animation: Animation, lap_count: Int) {
   require lap_count >= 1
 
-  spec lap = show.frames[show.lap.start..show.lap.end]
-  claim run_beats(show, lap_count) == beats_of(show.file_frames()) + (lap_count - 1) * beats_of(lap)
+  spec lap = animation.frames[animation.lap.start..animation.lap.end]
+  claim run_beats(animation, lap_count)
+    == beats_of(animation.file_frames()) + (lap_count - 1) * beats_of(lap)
 }
 
 proof fn is_repeated_at(frames: [Frame], count: Int, position: Int, round: Int) {
@@ -278,15 +283,13 @@ proof fn skips_laps(run: Run, tile: TileId) {
 proof fn repeats_its_neighbors(run: Run, most: Int) {
   spec lap = run.animation.lap
   spec end = lap.end + (run.lap_count - 1) * lap.size()
-  claim if (every number in 0..lap.end + 1 {
-    animation.tiles_around(run.frames, number).size <= most
-  }) {
-    every number in 0..end { animation.tiles_around(run.frames, number).size <= most }
+  claim if (every number in 0..lap.end + 1 { tiles_around(run.frames, number).size <= most }) {
+    every number in 0..end { tiles_around(run.frames, number).size <= most }
   }
 
   prove every number in lap.end + 1..end {
     any twin in 0..lap.end + 1 {
-      animation.tiles_around(run.frames, number) == animation.tiles_around(run.frames, twin)
+      tiles_around(run.frames, number) == tiles_around(run.frames, twin)
     }
   } by {
     spec seams = run.seams_before(number)
@@ -296,13 +299,11 @@ proof fn repeats_its_neighbors(run: Run, most: Int) {
       is_written_at(run, lap.end - 1, seams - 1)
       is_written_at(run, lap.end - 1, 0)
       is_written_at(run, lap.start, 1)
-      prove animation.tiles_around(run.frames, number)
-        == animation.tiles_around(run.frames, lap.end)
+      prove tiles_around(run.frames, number) == tiles_around(run.frames, lap.end)
     } else {
       is_written_at(run, in_file - 1, seams)
       is_written_at(run, in_file - 1, 0)
-      prove animation.tiles_around(run.frames, number)
-        == animation.tiles_around(run.frames, in_file)
+      prove tiles_around(run.frames, number) == tiles_around(run.frames, in_file)
     }
   }
 }

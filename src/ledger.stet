@@ -13,40 +13,38 @@ pub data Slot {
 }
 
 pub type Ledger {
-  pub readonly show: Run,
+  pub readonly run: Run,
   pub readonly slots: List<Slot>,
   pub readonly released: Size = 0,  // how many frames have been released
   pub readonly shown: Size = 0,  // how many of them the panel has reported showing
   pub readonly layouts: ProofOnly<List<Layout>> = proof_only([]),  // all that were released
-  homes: List<u8>,  // for each tile, the only slot that may hold it, which saves a search
+  slot_of_tile: List<u8>,  // by TileId, the only slot that may hold it, which saves a search
 }
   claim @slots.size <= animation.max_slots
-  claim @shown <= @released <= @show.frames.size
-  claim @homes.size == @show.animation.tiles.size
+  claim @shown <= @released <= @run.frames.size
+  claim @slot_of_tile.size == @run.animation.tiles.size
   claim every at, slot in @slots {
-    if slot.tile is some(tile) { tile < @homes.size and @homes[tile] == at }
+    if slot.tile is some(tile) { tile < @slot_of_tile.size and @slot_of_tile[tile] == at }
   }
 
   // From its release until the panel reports a later one, a frame's tiles are confirmed in the
   // slots that its layout names.
   claim every layout in @layouts {
     layout.number < @released
-      and if layout.number + 1 >= @shown {
-        is_in_place(layout, @show.frames[layout.number], @slots)
-      }
+      and if layout.number + 1 >= @shown { is_in_place(layout, @run.frames[layout.number], @slots) }
   }
 
   // A slot is kept only for a released frame that uses its tile.
   claim every slot in @slots {
     slot.needed_until <= @released
       and if slot.needed_until > 0 {
-        slot.tile is some(tile) and @show.frames[slot.needed_until - 1].tiles.has(tile)
+        slot.tile is some(tile) and @run.frames[slot.needed_until - 1].tiles.has(tile)
       }
   }
 
   // No tile is dropped between its frame's release and the report of a later one.
   claim every number in max(@shown - 1, 0)..@released {
-    every tile in @show.frames[number].tiles {
+    every tile in @run.frames[number].tiles {
       any slot in @slots { slot.tile == tile and slot.needed_until > number }
     }
   }
@@ -69,21 +67,21 @@ pub spec fn stands_behind(ledger: Ledger, message: ToPanel) -> Bool {
       and load.version <= ledger.slots[load.slot].version
       and if load.version == ledger.slots[load.slot].version {
         ledger.slots[load.slot].tile is some(tile)
-          and tile < ledger.show.animation.tiles.size
-          and load.pixels == ledger.show.animation.tiles[tile]
+          and tile < ledger.run.animation.tiles.size
+          and load.pixels == ledger.run.animation.tiles[tile]
       }
     :start | :ping | :welcome(_) | :too_few_slots(_) => true
   }
 }
 
 // Nothing of the run has been loaded or released yet.
-pub spec fn is_blank(ledger: Ledger, show: Run) -> Bool {
-  ledger.show == show and ledger.released == 0 and every slot in ledger.slots { slot == Slot {} }
+pub spec fn is_blank(ledger: Ledger, run: Run) -> Bool {
+  ledger.run == run and ledger.released == 0 and every slot in ledger.slots { slot == Slot {} }
 }
 
-pub fn Ledger.new(show: Run, slot_count: SlotCount) -> Ledger {
-  homes = List.filled(show.animation.tiles.size, u8(0))
-  Ledger { show, slots: List.filled(slot_count, Slot {}), homes }
+pub fn Ledger.new(run: Run, slot_count: SlotCount) -> Ledger {
+  slot_of_tile = List.filled(run.animation.tiles.size, u8(0))
+  Ledger { run, slots: List.filled(slot_count, Slot {}), slot_of_tile }
 }
 
 // Returns the earliest frame that may still be on screen, or is yet to get there.
@@ -101,13 +99,13 @@ pub fn Ledger.load(edit self, slot: Size, tile: TileId) -> Load {
     if layout.number + 1 >= @shown { not layout.slots.has(result.slot) }
   }
 
-  claim result.slot == slot and result.pixels == @show.animation.tiles[tile]
+  claim result.slot == slot and result.pixels == @run.animation.tiles[tile]
   claim result.version > (old @slots)[slot].version and result.version == @slots[slot].version
 
   version = @slots[slot].version + 1
   @slots[slot] = Slot { tile, version }
-  @homes[tile] = u8(slot)
-  Load { slot: u8(slot), version, pixels: @show.animation.tiles[tile] }
+  @slot_of_tile[tile] = u8(slot)
+  Load { slot: u8(slot), version, pixels: @run.animation.tiles[tile] }
 }
 
 // A receipt for an earlier version says nothing about what the slot holds now.
@@ -121,15 +119,15 @@ pub fn Ledger.note_shown(edit self, shown: u32) {
 }
 
 fn Ledger.has_confirmed(self, tile: TileId) -> Bool {
-  home = @slots[@homes[tile]]
-  home.is_confirmed and home.tile == tile
+  slot = @slots[@slot_of_tile[tile]]
+  slot.is_confirmed and slot.tile == tile
 }
 
 // Whether the panel has room for the next frame's layout, and all its tiles are confirmed.
 pub spec fn Ledger.is_ready(self) -> Bool {
-  @released < @show.frames.size
+  @released < @run.frames.size
     and @released < @shown + 8
-    and every tile in @show.frames[@released].tiles {
+    and every tile in @run.frames[@released].tiles {
       any slot in @slots { slot.tile == tile and slot.is_confirmed }
     }
 }
@@ -137,23 +135,23 @@ pub spec fn Ledger.is_ready(self) -> Bool {
 fn Ledger.can_release(self) -> Bool {
   claim result == @is_ready()
 
-  @released < min(@shown + wire.max_queued_frames, @show.frame_count)
-    and @show.frame(@released).tiles.all(tile => @has_confirmed(tile))
+  @released < min(@shown + wire.max_queued_frames, @run.frame_count)
+    and @run.frame(@released).tiles.all(tile => @has_confirmed(tile))
 }
 
-// A vector instruction can look up many cells at once in a table of 64 bytes, so this takes that
-// many of `homes` at a time. On the largest grid, a plain `map` makes a forecast take twice as
-// long.
-simd fn slots_of_cells(cells: [u8], homes: [u8]) -> List<u8> {
-  proved require homes.size <= 256 and every cell in cells { cell < homes.size }
-  claim result == cells.map(cell => homes[cell])
+// `frame_slots` has the slot of each of a frame's `tiles`, in their order. A vector instruction can
+// look up many cells at once in a table of 64 bytes, so this takes that many of them at a time. On
+// the largest grid, a plain `map` makes a forecast take twice as long.
+simd fn slots_of_cells(cells: [u8], frame_slots: [u8]) -> List<u8> {
+  proved require frame_slots.size <= 256 and every cell in cells { cell < frame_slots.size }
+  claim result == cells.map(cell => frame_slots[cell])
 
   var slots = List.filled(cells.size, u8(0))
-  for first in 0..homes.size by 64 {
-    invariant every i, cell in cells { cell >= first or slots[i] == homes[cell] }
+  for first in 0..frame_slots.size by 64 {
+    invariant every i, cell in cells { cell >= first or slots[i] == frame_slots[cell] }
 
     var part = [u8(0); 64]
-    for i in 0..min(64, homes.size - first) { part[i] = homes[first + i] }
+    for i in 0..min(64, frame_slots.size - first) { part[i] = frame_slots[first + i] }
     lowest = u8(first)
     for i in 0..cells.size {
       found = part[cells[i] % 64]
@@ -170,7 +168,7 @@ pub fn Ledger.release(edit self) -> Layout? {
   claim if result is some(layout) {
     layout.number == old @released
       and @released == old @released + 1
-      and layout.beats == @show.frames[layout.number].beats
+      and layout.beats == @run.frames[layout.number].beats
       and @layouts == old @layouts + [layout]
   } else {
     identical(self, old self)
@@ -178,14 +176,14 @@ pub fn Ledger.release(edit self) -> Layout? {
 
   if not @can_release() { return none }
   number = @released
-  frame = @show.frame(number)
-  homes = frame.tiles.map(tile => @homes[tile])
-  for slot in homes { @slots[slot].needed_until = number + 1 }
+  frame = @run.frame(number)
+  frame_slots = frame.tiles.map(tile => @slot_of_tile[tile])
+  for slot in frame_slots { @slots[slot].needed_until = number + 1 }
 
   layout = Layout {
     number: u32(number),
     beats: frame.beats,
-    slots: slots_of_cells(frame.cells, homes),
+    slots: slots_of_cells(frame.cells, frame_slots),
   }
 
   @released += 1

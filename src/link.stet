@@ -35,9 +35,14 @@ pub type Pacer {
 
 // Counts 48 bytes of headers for each datagram, and allows 5 ms for catching up. The clock stops at
 // the distant future, some 18,000 years on.
-pub spec fn can_carry(link: Link, run: [Sent], start: MonotonicTime, end: MonotonicTime) -> Bool {
+pub spec fn can_carry(
+  link: Link,
+  datagrams: [Sent],
+  start: MonotonicTime,
+  end: MonotonicTime,
+) -> Bool {
   end == MonotonicTime.distant_future()
-    or run.sum(datagram => 8 * (datagram.bytes + 48)) * 1_000_000
+    or datagrams.sum(datagram => 8 * (datagram.bytes + 48)) * 1_000_000
       <= link.speed * ((end - start).micros() + 5000)
 }
 
@@ -67,15 +72,15 @@ pub fn Pacer.charge(edit self, datagram_bytes: Size, now: MonotonicTime) {
 
 proof fn one_more(
   link: Link,
-  run: [Sent],
+  datagrams: [Sent],
   start: MonotonicTime,
   end: MonotonicTime,
   next: Sent,
   time: Duration,
 ) {
-  require can_carry(link, run, start, end)
+  require can_carry(link, datagrams, start, end)
   require time.micros() == 1 << 60
     or time.micros() * link.speed >= 8 * (next.bytes + 48) * 1_000_000
 
-  claim can_carry(link, run + [next], start, end + time)
+  claim can_carry(link, datagrams + [next], start, end + time)
 }

@@ -52,11 +52,11 @@ fn Playback.length(self) -> Length {
 }
 
 fn load_setup(path: Path, playback: Playback) -> Setup {
-  claim if succeeds { result.show.animation.ends_dark == playback.end_dark }
+  claim if succeeds { result.run.animation.ends_dark == playback.end_dark }
 
-  show = source.parse(io.read_text(path))
+  animation = source.parse(io.read_text(path))
   Setup.new(
-    Frozen.of(if playback.end_dark { show.with_dark_frame() } else { show }),
+    Frozen.of(if playback.end_dark { animation.with_dark_frame() } else { animation }),
     playback.slots,
     Link { speed: playback.link, round_trip: playback.round_trip },
     playback.fps,
@@ -102,7 +102,7 @@ fn act_as_panel(address: settings.Peer, slots: panel.SlotCount) -> u8 {
   0
 }
 
-fn run(command: Command) -> u8 {
+fn carry_out(command: Command) -> u8 {
   match command {
     :check(file, playback) => check(load_setup(file.path(), playback))
     :serve(file, Listen { listen }, playback) => serve(load_setup(file.path(), playback), listen)
@@ -112,5 +112,5 @@ fn run(command: Command) -> u8 {
 
 fn main() -> u8 {
   command = cli.read<Command>("tiles") catch e { return cli.report(e) }
-  run(command) catch e { io.report(2, "tiles: {e}") }
+  carry_out(command) catch e { io.report(2, "tiles: {e}") }
 }

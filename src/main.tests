@@ -226,8 +226,8 @@ test "over a slow link, the frames that are late are just those that were foreca
     (6, 1000, 9600, 0ms, 56ms),
     (7, 2, 9600, 1s, 56ms),
   )
-  show = Frozen.of(source.parse(illusions.utf8_lossy()))
-  rehearsed = rehearsal.play(Setup.new(show, slots, Link { speed, round_trip }, fps)).frames
+  animation = Frozen.of(source.parse(illusions.utf8_lossy()))
+  rehearsed = rehearsal.play(Setup.new(animation, slots, Link { speed, round_trip }, fps)).frames
   with_files(() => {
     options = "--slots {slots} --fps {fps} --link {speed} --round-trip {round_trip}"
     _ = start_command("serve illusions --listen 127.0.0.1:8090 {options}")

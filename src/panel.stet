@@ -120,8 +120,8 @@ pub fn Panel.advance(edit self, now: MonotonicTime) -> Change? {
   claim if old @next_due_at is some(due)
       and next is some(queued)
       and max(due, queued.arrived_at) <= now {
-    result is some(shown)
-      and shown.late_by == max(queued.arrived_at - due, 0s)
+    result is some(change)
+      and change.late_by == max(queued.arrived_at - due, 0s)
       and @next_due_at
         == max(due, queued.arrived_at) + 1us * (1_000_000 * queued.layout.beats / @welcome.fps)
   } else {

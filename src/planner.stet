@@ -24,9 +24,9 @@ pub spec fn holds(slots: [Slot], tile: Int) -> Bool {
 // The next frame to use a tile, counting from the one on screen. An empty slot's is never.
 pub spec fn needed_at(books: Ledger, tile: TileId?) -> Int {
   if tile is some(id) {
-    animation.first_use(books.show.frames, id, max(books.shown - 1, 0))
+    animation.first_use(books.run.frames, id, max(books.shown - 1, 0))
   } else {
-    books.show.frames.size
+    books.run.frames.size
   }
 }
 
@@ -34,10 +34,10 @@ pub spec fn needed_at(books: Ledger, tile: TileId?) -> Int {
 // later than the one that's replaced.
 pub spec fn is_best_trade(books: Ledger, slot: Int, tile: TileId) -> Bool {
   0 <= slot < books.slots.size
-    and tile < books.show.animation.tiles.size
+    and tile < books.run.animation.tiles.size
     and not holds(books.slots, tile)
     and needed_at(books, tile) < needed_at(books, books.slots[slot].tile)
-    and (every other in 0..books.show.animation.tiles.size {
+    and (every other in 0..books.run.animation.tiles.size {
       holds(books.slots, other) or needed_at(books, tile) <= needed_at(books, other)
     })
     and every other in books.slots {
@@ -47,7 +47,7 @@ pub spec fn is_best_trade(books: Ledger, slot: Int, tile: TileId) -> Bool {
 
 // No missing tile is needed sooner than any that's in a slot, so no load would help.
 pub spec fn is_stocked(books: Ledger) -> Bool {
-  every tile in 0..books.show.animation.tiles.size {
+  every tile in 0..books.run.animation.tiles.size {
     holds(books.slots, tile)
       or every slot in books.slots { needed_at(books, slot.tile) <= needed_at(books, tile) }
   }
@@ -72,18 +72,18 @@ pub spec fn Planner.tracks(self, books: Ledger, slots: [Slot]) -> Bool {
     })
     and (every i, slot in slots {
       if slot.tile is some(tile) {
-        tile < books.show.animation.tiles.size and every j in 0..i { slots[j].tile != tile }
+        tile < books.run.animation.tiles.size and every j in 0..i { slots[j].tile != tile }
       }
     })
     and (every item in items {
-      item.tile < books.show.animation.tiles.size
+      item.tile < books.run.animation.tiles.size
         and item.frame == needed_at(books, item.tile)
         and not holds(slots, item.tile)
         and items.count_of(item) == 1
     })
-    and every tile in 0..books.show.animation.tiles.size {
+    and every tile in 0..books.run.animation.tiles.size {
       holds(slots, tile)
-        or needed_at(books, tile) == books.show.frames.size
+        or needed_at(books, tile) == books.run.frames.size
         or any item in items { item.tile == tile }
     }
 }
@@ -92,14 +92,14 @@ pub fn Planner.new(ledger: Ledger) -> Planner {
   proved require every slot in ledger.slots { slot.tile is none }
   claim result.tracks(ledger, ledger.slots)
 
-  show = ledger.show
-  var missing = List.filled_by(show.animation.tiles.size, tile => Missing {
-    frame: show.next_use(tile, ledger.first_needed()),
+  run = ledger.run
+  var missing = List.filled_by(run.animation.tiles.size, tile => Missing {
+    frame: run.next_use(tile, ledger.first_needed()),
     tile,
   })
 
-  missing.retain(each => each.frame < show.frame_count)
-  next_uses = List.filled(ledger.slots.size, show.frame_count)
+  missing.retain(each => each.frame < run.frame_count)
+  next_uses = List.filled(ledger.slots.size, run.frame_count)
   Planner { missing: Heap.of(missing, is_sooner), next_uses }
 }
 
@@ -107,8 +107,8 @@ pub fn Planner.new(ledger: Ledger) -> Planner {
 fn next_use_of_slot(ledger: Ledger, slot: Size) -> Size {
   claim result == needed_at(ledger, ledger.slots[slot].tile)
 
-  tile = ledger.slots[slot].tile else return ledger.show.frame_count
-  ledger.show.next_use(tile, ledger.first_needed())
+  tile = ledger.slots[slot].tile else return ledger.run.frame_count
+  ledger.run.next_use(tile, ledger.first_needed())
 }
 
 // Finds the first of the slots whose tiles are needed last, if that's after `frame`, which is yet
@@ -189,7 +189,7 @@ pub fn Planner.choose(edit self, ledger: Ledger) -> Choice? {
 
   prove every item in before { item == wanted or rest.has(item) }
 
-  if ledger.slots[slot].tile is some(tile) and furthest < ledger.show.frame_count {
+  if ledger.slots[slot].tile is some(tile) and furthest < ledger.run.frame_count {
     @missing.push(Missing { frame: furthest, tile }, is_sooner)
     spec evicted = Missing { frame: furthest, tile }
     prove not rest.has(evicted)
@@ -198,7 +198,7 @@ pub fn Planner.choose(edit self, ledger: Ledger) -> Choice? {
 
   spec after = ledger.slots.with_item_at(slot, Slot { tile: wanted.tile })
   prove holds(after, wanted.tile) by { prove after[slot].tile == wanted.tile }
-  prove every tile in 0..ledger.show.animation.tiles.size {
+  prove every tile in 0..ledger.run.animation.tiles.size {
     holds(after, tile)
       == (tile == wanted.tile or (holds(ledger.slots, tile) and ledger.slots[slot].tile != tile))
   }
@@ -209,7 +209,7 @@ pub fn Planner.choose(edit self, ledger: Ledger) -> Choice? {
 // The heap is right again once the ledger has the tiles that `choose` planned for.
 pub proof fn stays_on_track(planner: Planner, before: Ledger, planned: [Slot], after: Ledger) {
   require planner.tracks(before, planned)
-  require after.show == before.show and after.shown == before.shown
+  require after.run == before.run and after.shown == before.shown
   require after.slots.size == planned.size
   require every i, slot in after.slots { slot.tile == planned[i].tile }
 
@@ -220,13 +220,13 @@ pub proof fn stays_on_track(planner: Planner, before: Ledger, planned: [Slot], a
 // the next frame in a slot. Otherwise the two frames would have more tiles than there are slots.
 pub proof fn never_stalls(planner: Planner, books: Ledger, tile: TileId) {
   require planner.tracks(books, books.slots) and is_stocked(books)
-  require animation.fits(books.show.frames, books.slots.size)
-  require books.shown < books.show.frames.size and books.show.frames[books.shown].tiles.has(tile)
+  require animation.fits(books.run.frames, books.slots.size)
+  require books.shown < books.run.frames.size and books.run.frames[books.shown].tiles.has(tile)
 
   claim holds(books.slots, tile)
 
   if not holds(books.slots, tile) {
-    around = animation.tiles_around(books.show.frames, books.shown)
+    around = animation.tiles_around(books.run.frames, books.shown)
     prove every slot in books.slots { needed_at(books, slot.tile) <= books.shown }
     crowd = books.slots + [Slot { tile }]
     pigeonhole(crowd, slot => slot.tile else tile, around)

@@ -7,9 +7,9 @@ fn letter(tile: TileId) -> Char { Char('a' + u8(tile)) }
 // Plays an animation over an instant link. Returns each frame's number as it's shown, and each load
 // between them, as "+c" for an empty slot or "a>c" for a replacement.
 fn history(words: Str, slot_count: panel.SlotCount, lap_count: Int = 1) -> Text {
-  show = Run.new(lettered(words), lap_count)
-  var ledger = Ledger.new(show, slot_count), planner = Planner.new(ledger), events = List<Text>()
-  for number in 0..show.frame_count {
+  run = Run.new(lettered(words), lap_count)
+  var ledger = Ledger.new(run, slot_count), planner = Planner.new(ledger), events = List<Text>()
+  for number in 0..run.frame_count {
     while planner.choose(ledger) is some(Choice { slot, tile, .. }) {
       before = ledger.slots[slot].tile.map(old_tile => "{letter(old_tile)}>") else "+"
       events.push("{before}{letter(tile)}")
@@ -61,8 +61,8 @@ fn frames_until(words: [Text], start: Int, tile: TileId?) -> Int {
 
 test "every choice is the one that reading ahead gives" (pairs: Pairs, spare: Spare) {
   words = pairs.map(((a, b)) => "{Char(a)}{Char(b)}")
-  show = Run.new(lettered(words.join(" ")))
-  var ledger = Ledger.new(show, show.slots_needed() + spare), planner = Planner.new(ledger)
+  run = Run.new(lettered(words.join(" ")))
+  var ledger = Ledger.new(run, run.slots_needed() + spare), planner = Planner.new(ledger)
   for number in 0..words.size {
     on_screen = max(number - 1, 0)
     loop {

@@ -97,7 +97,7 @@ pub data Outcome { warm_up: Duration, length: Duration, load_count: Int, frames:
 
 pub fn play(setup: Setup) -> Outcome {
   // Every frame is there, with the delay that the panel found.
-  claim result.frames.size == setup.show.frames.size
+  claim result.frames.size == setup.run.frames.size
   claim every number, frame in result.frames {
     any Rehearsal.next_frame(_) returned some(change) {
       change.number == number and change.late_by == frame.late_by
@@ -114,9 +114,9 @@ pub fn play(setup: Setup) -> Outcome {
   while rehearsal.next_frame() is some(change) {
     if change.number == 0 { warm_up = rehearsal.elapsed() }
     frames.push(Timing { due_at: 1s * beats / setup.fps, late_by: change.late_by })
-    beats += setup.show.frame(change.number).beats
+    beats += setup.run.frame(change.number).beats
   }
 
-  if setup.show.animation.ends_dark { beats -= 1 }  // The length is that of the artist's work.
+  if setup.run.animation.ends_dark { beats -= 1 }  // The length is that of the artist's work.
   Outcome { warm_up, length: 1s * beats / setup.fps, load_count: rehearsal.load_count(), frames }
 }

@@ -34,19 +34,19 @@ test "on a slow link that loses nothing, no tile is sent twice" {
 test "any setup plays to its end" (seed: u32, link: Link, fps: wire.Fps) {
   var rng = random.new(seed)
   words = List.filled_by(20, _ => "{Char('a' + u8(rng.below(9)))}{Char('a' + u8(rng.below(9)))}")
-  show = lettered(words.join(" "), tile_side: rng.between(1, 20))
-  expect delays(Setup.new(show, Run.new(show).slots_needed(), link, fps)).size == 20
+  animation = lettered(words.join(" "), tile_side: rng.between(1, 20))
+  expect delays(Setup.new(animation, Run.new(animation).slots_needed(), link, fps)).size == 20
 }
 
 test "a run of laps has the long file's warm-up, length, loads and late frames" (seed: u32) {
   var rng = random.new(seed)
-  show = drawn_pattern(edit rng)
+  animation = drawn_pattern(edit rng)
   lap_count = rng.between(1, 6)
-  long = long_file(show, lap_count)
+  long = long_file(animation, lap_count)
   slots = Run.new(long).slots_needed() + rng.below(4)
   line = Link { speed: 9600 << rng.below(7), round_trip: 1ms * rng.below(100) }
   fps = rng.between(1, 100)
-  expect play(Setup.new(show, slots, line, fps, :laps(lap_count)))
+  expect play(Setup.new(animation, slots, line, fps, :laps(lap_count)))
     == play(Setup.new(long, slots, line, fps))
 }
 
@@ -54,14 +54,14 @@ test "a run that ends dark is forecast like a file edited by hand, but keeps its
   seed: u32,
 ) {
   var rng = random.new(seed)
-  show = drawn_pattern(edit rng)
+  animation = drawn_pattern(edit rng)
   line = Link { speed: 9600 << rng.below(7), round_trip: 1ms * rng.below(100) }
   fps = rng.between(1, 100)
   length = laps.Length.at_least(1s * rng.between(1, 60) / fps)
-  lit = Setup.new(show, 4, line, fps, length)
-  edited = blacked_out_by_hand(long_file(show, lit.show.lap_count))
+  lit = Setup.new(animation, 4, line, fps, length)
+  edited = blacked_out_by_hand(long_file(animation, lit.run.lap_count))
   slots = Run.new(edited).slots_needed() + rng.below(4)
-  expect play(Setup.new(ending_dark(show), slots, line, fps, length))
+  expect play(Setup.new(ending_dark(animation), slots, line, fps, length))
     == Outcome { ..play(Setup.new(edited, slots, line, fps)), length: play(lit).length }
 }
 
@@ -103,17 +103,17 @@ test "tiles that are smaller than their receipts go as fast as the receipts can"
 fn drawn_setup(seed: u32) -> Setup {
   var rng = random.new(seed)
   columns = rng.between(1, rng.between(1, 24))
-  show = scrolling(200, columns, rng.between(1, columns), rng.between(1, rng.between(1, 20)))
+  animation = scrolling(200, columns, rng.between(1, columns), rng.between(1, rng.between(1, 20)))
   line = Link { speed: 9600 << rng.below(7), round_trip: 1ms * rng.below(1 << rng.below(10)) }
-  Setup.new(show, Run.new(show).slots_needed() + rng.below(64), line, 1000)
+  Setup.new(animation, Run.new(animation).slots_needed() + rng.below(64), line, 1000)
 }
 
 // How long a frame of a scrolling animation takes if nothing overlaps: its tiles and their
 // receipts, its layout and that receipt, and the report that it's shown. Each of the two exchanges
 // has a round trip, and may wait for a routine report. The sizes are from PROTOCOL.md.
 fn time_for_frame(setup: Setup) -> Duration {
-  shape = setup.show.animation.shape
-  loads = setup.show.slots_needed() - shape.columns
+  shape = setup.run.animation.shape
+  loads = setup.run.slots_needed() - shape.columns
   packets = 2 * loads + 5
   bytes = loads * (15 + shape.tile_bytes() + 19) + (16 + shape.columns + 18) + 3 * 14
   1s * (8 * (bytes + 48 * packets)) / setup.link.speed + setup.link.round_trip * 2
@@ -123,7 +123,7 @@ test "a passage that outruns the link takes no longer than its packets would, on
   seed: u32,
 ) {
   setup = drawn_setup(seed)
-  expect total(delays(setup)) <= time_for_frame(setup) * setup.show.frame_count
+  expect total(delays(setup)) <= time_for_frame(setup) * setup.run.frame_count
 }
 
 type HeldFrames = u8 where 1 <= it <= 20
@@ -155,9 +155,9 @@ fn checksum_of(setups: [Setup]) -> u32 {
 
 fn drawn_laps(seed: u32) -> Setup {
   var rng = random.new(seed)
-  show = drawn_pattern(edit rng)
+  animation = drawn_pattern(edit rng)
   line = Link { speed: 9600 << rng.below(5), round_trip: 1ms * rng.below(100) }
-  Setup.new(show, rng.between(4, 7), line, rng.between(1, 200), :laps(rng.between(1, 6)))
+  Setup.new(animation, rng.between(4, 7), line, rng.between(1, 200), :laps(rng.between(1, 6)))
 }
 
 // A forecast depends on which slot wins a tie, and on the repeats that slow receipts cause. So

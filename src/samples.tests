@@ -1,12 +1,12 @@
 // Small animations and times that several modules' tests share.
 import random
-import ./animation { Animation, Beats, Frame, Lap, Shape }
+import ./animation { Animation, Beats, Frame, Lap, Shape, Side }
 
 pub fn at(ms: Int) -> MonotonicTime { MonotonicTime.distant_past() + Duration.from_ms(ms) }
 
 // Takes a word for each frame, with a letter for the tile in each cell, as in "ab ab cd". Every
 // byte of a tile's pixels is its letter, and "a" is tile 0. With no `lap`, all the frames repeat.
-pub fn lettered(words: Str, tile_side: animation.Side = 1, lap: Lap? = none) -> Frozen<Animation> {
+pub fn lettered(words: Str, tile_side: Side = 1, lap: Lap? = none) -> Frozen<Animation> {
   frames = words.words().map(word => {
     Frame.of(word.bytes.map(letter => Size(letter - 'a')), 1)
       else panic("there are only 26 letters")
@@ -27,9 +27,9 @@ pub fn lettered(words: Str, tile_side: animation.Side = 1, lap: Lap? = none) -> 
 // is loaded exactly once.
 pub fn scrolling(
   frame_count: Size,
-  columns: animation.Side,
+  columns: Side,
   step: Size,
-  tile_side: animation.Side,
+  tile_side: Side,
 ) -> Frozen<Animation> {
   frames = List.filled_by(frame_count, number => {
     Frame.of(List.filled_by(columns, cell => Size(number * step + cell)), 1)
@@ -50,27 +50,43 @@ pub fn drawn_pattern(edit rng: random.Rng) -> Frozen<Animation> {
     "{Char('a' + u8(rng.below(9)))}{Char('a' + u8(rng.below(9)))}"
   })
 
-  show = lettered(words.join(" "), tile_side: rng.between(1, 20))
-  frames = show.frames.map(frame => Frame { ..frame, beats: Beats(1 << rng.below(5)) })
+  animation = lettered(words.join(" "), tile_side: rng.between(1, 20))
+  frames = animation.frames.map(frame => Frame { ..frame, beats: Beats(1 << rng.below(5)) })
   start = rng.below(frames.size)
   lap = Lap { start, end: rng.between(start + 1, frames.size) }
-  Frozen.of(Animation.new(show.shape, show.tiles, frames, lap))
+  Frozen.of(Animation.new(animation.shape, animation.tiles, frames, lap))
 }
 
-pub fn ending_dark(show: Animation) -> Frozen<Animation> { Frozen.of(show.with_dark_frame()) }
+pub fn ending_dark(animation: Animation) -> Frozen<Animation> {
+  Frozen.of(animation.with_dark_frame())
+}
 
 // Adds a black tile and a black frame, as staff used to. This shares nothing with
 // `with_dark_frame`.
-pub fn blacked_out_by_hand(show: Animation) -> Frozen<Animation> {
-  black = show.tiles[0].map(_ => u8(0))
-  frame = Frame.of(show.frames[0].cells.map(_ => show.tiles.size), 1) else panic("it has one tile")
-  Frozen.of(Animation.new(show.shape, show.tiles + [black], show.frames + [frame], show.lap))
+pub fn blacked_out_by_hand(animation: Animation) -> Frozen<Animation> {
+  black = animation.tiles[0].map(_ => u8(0))
+  frame = Frame.of(animation.frames[0].cells.map(_ => animation.tiles.size), 1)
+    else panic("it has one tile")
+  Frozen.of(
+    Animation.new(
+      animation.shape,
+      animation.tiles + [black],
+      animation.frames + [frame],
+      animation.lap,
+    )
+  )
 }
 
 // Writes out every lap, as staff used to. This shares nothing with laps.stet.
-pub fn long_file(show: Animation, lap_count: Int) -> Frozen<Animation> {
-  var frames = copy show.frames[..show.lap.start]
-  for _ in 0..lap_count { frames.extend(show.frames[show.lap.start..show.lap.end]) }
-  frames.extend(show.frames[show.lap.end..])
-  Frozen.of(Animation.new(show.shape, show.tiles, frames, Lap { start: 0, end: frames.size }))
+pub fn long_file(animation: Animation, lap_count: Int) -> Frozen<Animation> {
+  var frames = copy animation.frames[..animation.lap.start]
+  for _ in 0..lap_count {
+    frames.extend(animation.frames[animation.lap.start..animation.lap.end])
+  }
+
+  frames.extend(animation.frames[animation.lap.end..])
+  Frozen.of(Animation.new(animation.shape, animation.tiles, frames, Lap {
+    start: 0,
+    end: frames.size,
+  }))
 }

@@ -1,20 +1,20 @@
 // An animation together with the panels, link and speed that it's to be played on, and for how
 // long.
-import ./animation { Animation }
+import ./animation { Animation, fits }
 import ./laps { Length, Run }
 import ./link { Link }
 import ./panel { SlotCount }
 import ./wire { Fps, Welcome }
 
 pub type Setup {
-  pub readonly show: Run,
+  pub readonly run: Run,
   pub readonly slot_count: SlotCount,
   pub readonly link: Link,
   pub readonly fps: Fps,
   pub readonly length: Length,
 }
-  claim animation.fits(@show.frames, @slot_count)
-  claim @show.lap_count == @length.lap_count(@show.animation, @fps)
+  claim fits(@run.frames, @slot_count)
+  claim @run.lap_count == @length.lap_count(@run.animation, @fps)
 
 pub type FrameName = in_file(number: Size) | dark
 
@@ -31,38 +31,38 @@ TooFewSlots is Shown {
 
 // A stream with too few slots would wait forever, so it's refused here, naming the worst frame.
 pub fn Setup.new(
-  pattern: Frozen<Animation>,
+  animation: Frozen<Animation>,
   slot_count: SlotCount,
   link: Link,
   fps: Fps,
   length: Length = :laps(1),
 ) -> Setup {
-  spec lap_count = length.lap_count(pattern, fps)
+  spec lap_count = length.lap_count(animation, fps)
   claim succeeds
-    == (laps.is_short_enough(pattern, lap_count)
-      and animation.fits(laps.written_out(pattern.frames, pattern.lap, lap_count), slot_count))
+    == (laps.is_short_enough(animation, lap_count)
+      and fits(laps.written_out(animation.frames, animation.lap, lap_count), slot_count))
   claim if succeeds {
-    result.show.animation == pattern and result.length == length and result.fps == fps
+    result.run.animation == animation and result.length == length and result.fps == fps
   }
 
   // Staff can find any frame that a refusal names.
   claim if fails TooFewSlots(refusal) {
     match refusal.frame {
-      :in_file(number) => number < pattern.file_frames().size
-      :dark => pattern.ends_dark
+      :in_file(number) => number < animation.file_frames().size
+      :dark => animation.ends_dark
     }
   }
 
-  show = Run.new(pattern, length.lap_count(pattern, fps))
-  fullest = show.fullest_frame()
-  needed = show.slots_needed_for(fullest)
+  run = Run.new(animation, length.lap_count(animation, fps))
+  fullest = run.fullest_frame()
+  needed = run.slots_needed_for(fullest)
   if needed > slot_count {
-    number = show.file_number(fullest)
-    frame: FrameName = if number < pattern.file_frames().size { :in_file(number) } else { :dark }
+    number = run.file_number(fullest)
+    frame: FrameName = if number < animation.file_frames().size { :in_file(number) } else { :dark }
     fail TooFewSlots { frame, needed }
   }
 
-  Setup { show, slot_count, link, fps, length }
+  Setup { run, slot_count, link, fps, length }
 }
 
 // At another speed, the same time may take another number of laps.
@@ -70,15 +70,15 @@ pub fn Setup.at_speed(self, fps: Fps) -> Setup {
   claim if succeeds {
     result.fps == fps
       and result.length == @length
-      and result.show.animation == @show.animation
+      and result.run.animation == @run.animation
       and result.slot_count == @slot_count
       and result.link == @link
   }
 
-  if @length.lap_count(@show.animation, fps) == @show.lap_count { return Setup { ..self, fps } }
-  Setup.new(@show.animation, @slot_count, @link, fps, @length)
+  if @length.lap_count(@run.animation, fps) == @run.lap_count { return Setup { ..self, fps } }
+  Setup.new(@run.animation, @slot_count, @link, fps, @length)
 }
 
 pub fn Setup.welcome(self, stream: u64) -> Welcome {
-  Welcome { stream, shape: @show.animation.shape, fps: @fps, frame_count: u32(@show.frame_count) }
+  Welcome { stream, shape: @run.animation.shape, fps: @fps, frame_count: u32(@run.frame_count) }
 }

@@ -9,33 +9,33 @@ fn mistake_in(text: Str) -> (Int, Problem)? {
 }
 
 test "an animation is read with its colors, tiles and beats" {
-  show = parse("# Two tiles\n\n{header}tile b\r\n  .#\n# Then\nframe\na a\nframe 30\nb  a\n")
-  expect show.shape == Shape { tile_width: 2, tile_height: 1, columns: 2, rows: 1 }
-  expect show.tiles == [[255, 128, 0, 0, 0, 0], [0, 0, 0, 255, 128, 0]]
-  expect show.frames == [
+  animation = parse("# Two tiles\n\n{header}tile b\r\n  .#\n# Then\nframe\na a\nframe 30\nb  a\n")
+  expect animation.shape == Shape { tile_width: 2, tile_height: 1, columns: 2, rows: 1 }
+  expect animation.tiles == [[255, 128, 0, 0, 0, 0], [0, 0, 0, 255, 128, 0]]
+  expect animation.frames == [
     Frame { tiles: [0], cells: [0, 0], beats: 1 },
     Frame { tiles: [1, 0], cells: [0, 1], beats: 30 },
   ]
 }
 
 test "tiles that look the same share a slot" {
-  show = parse("{header}tile twin\n#.\nframe\na twin\n")
-  expect show.tiles.size == 1 and Run.new(Frozen.of(show)).slots_needed() == 1
+  animation = parse("{header}tile twin\n#.\nframe\na twin\n")
+  expect animation.tiles.size == 1 and Run.new(Frozen.of(animation)).slots_needed() == 1
 }
 
 test "the dark frame uses the file's black tile, and adds one only if there's none" {
   (row, tile_count, black) = each(("..", 3, 1), (".#", 4, 3))
-  show = parse("{header}tile b\n{row}\ntile c\n##\nframe\na c\n").with_dark_frame()
-  expect show.tiles.size == tile_count and show.tiles[black] == [0, 0, 0, 0, 0, 0]
-  expect show.frames[1..] == [Frame { tiles: [black], cells: [0, 0], beats: 1 }]
-  expect show.file_tile_count == 3 and show.file_frames() == show.frames[..1]
+  animation = parse("{header}tile b\n{row}\ntile c\n##\nframe\na c\n").with_dark_frame()
+  expect animation.tiles.size == tile_count and animation.tiles[black] == [0, 0, 0, 0, 0, 0]
+  expect animation.frames[1..] == [Frame { tiles: [black], cells: [0, 0], beats: 1 }]
+  expect animation.file_tile_count == 3 and animation.file_frames() == animation.frames[..1]
 }
 
 test "neighboring frames need their slots together" {
   text = "{header}tile b\n..\ntile c\n##\nframe\na b\nframe\nb c\nframe\nc c\n"
-  show = Run.new(Frozen.of(parse(text)))
-  expect List.filled_by(3, number => show.slots_needed_for(number)) == [2, 3, 2]
-  expect show.slots_needed() == 3
+  run = Run.new(Frozen.of(parse(text)))
+  expect List.filled_by(3, number => run.slots_needed_for(number)) == [2, 3, 2]
+  expect run.slots_needed() == 3
 }
 
 test mistake_in {
@@ -69,8 +69,8 @@ fn marked(words: Str) -> Text {
 test "the lap runs from `loop` to `end`, or to the last frame, and with neither it's every frame" {
   (words, start, end) =
     each(("f f f", 0, 3), ("loop f f f end", 0, 3), ("f loop f f", 1, 3), ("f loop f end f", 1, 2))
-  show = parse(marked(words))
-  expect show.frames.size == 3 and show.lap == Lap { start, end }
+  animation = parse(marked(words))
+  expect animation.frames.size == 3 and animation.lap == Lap { start, end }
 }
 
 test "a misplaced `loop` or `end` is a mistake that names its line" {
@@ -121,16 +121,16 @@ test "each cell is read as it was drawn" (tiles: Tiles, frames: Frames) {
     for row in drawn.rows { text.add("t{row[0]} t{row[1]} t{row[2]}\n") }
   }
 
-  show = parse(text)
-  expect show.frames.map(frame => frame.beats) == frames.map(drawn => drawn.beats)
-  for number, frame in show.frames {
+  animation = parse(text)
+  expect animation.frames.map(frame => frame.beats) == frames.map(drawn => drawn.beats)
+  for number, frame in animation.frames {
     for cell in 0..6 {
       var pixels = List<u8>()
       for row in tiles[frames[number].rows[cell / 3][cell % 3]] {
         for color in row { pixels.extend([3 * color, 3 * color + 1, 3 * color + 2]) }
       }
 
-      expect show.tiles[frame.tiles[frame.cells[cell]]] == pixels
+      expect animation.tiles[frame.tiles[frame.cells[cell]]] == pixels
     }
   }
 }

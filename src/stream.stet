@@ -26,12 +26,12 @@ pub type Stream {
 }
   claim every entry in @outbox.entries { ledger.stands_behind(@ledger, entry.message) }
   claim @planner.tracks(@ledger, @ledger.slots)
-  claim animation.fits(@ledger.show.frames, @ledger.slots.size)
+  claim animation.fits(@ledger.run.frames, @ledger.slots.size)
 
 pub fn Stream.new(setup: Setup, now: MonotonicTime) -> Stream {
-  claim ledger.is_blank(result.ledger, setup.show) and result.pacer.link == setup.link
+  claim ledger.is_blank(result.ledger, setup.run) and result.pacer.link == setup.link
 
-  books = Ledger.new(setup.show, setup.slot_count)
+  books = Ledger.new(setup.run, setup.slot_count)
   Stream {
     ledger: books,
     outbox: Outbox.new(),
@@ -44,7 +44,7 @@ pub fn Stream.new(setup: Setup, now: MonotonicTime) -> Stream {
 
 // Begins again from the first frame, on a link that may still be carrying what was sent before.
 pub fn Stream.restart(edit self, setup: Setup, now: MonotonicTime) {
-  claim ledger.is_blank(@ledger, setup.show) and identical(@pacer, old @pacer)
+  claim ledger.is_blank(@ledger, setup.run) and identical(@pacer, old @pacer)
 
   self = Stream { ..Stream.new(setup, now), pacer: @pacer }
 }
@@ -64,7 +64,7 @@ pub fn Stream.lend_link(edit self, datagram_bytes: Size, now: MonotonicTime) -> 
   true
 }
 
-pub fn Stream.is_finished(self) -> Bool { @ledger.shown == @ledger.show.frame_count }
+pub fn Stream.is_finished(self) -> Bool { @ledger.shown == @ledger.run.frame_count }
 
 pub fn Stream.receive(edit self, report: Report) {
   claim has_same_tiles(old @ledger, @ledger) and identical(@pacer, old @pacer)
@@ -75,7 +75,7 @@ pub fn Stream.receive(edit self, report: Report) {
 }
 
 spec fn has_same_tiles(before: Ledger, after: Ledger) -> Bool {
-  after.show == before.show
+  after.run == before.run
     and after.slots.size == before.slots.size
     and every i, slot in after.slots { slot.tile == before.slots[i].tile }
 }
@@ -83,14 +83,14 @@ spec fn has_same_tiles(before: Ledger, after: Ledger) -> Bool {
 // A slot's record changes only for the best trade, and then the message loads that tile, under a
 // newer version that's yet to be confirmed.
 spec fn trades_well(before: Ledger, after: Ledger, sent: ToPanel?) -> Bool {
-  after.show == before.show
+  after.run == before.run
     and after.slots.size == before.slots.size
     and every i, slot in after.slots {
       earlier = before.slots[i]
       if sent is some(:load(load)) and load.slot == i and slot.version > earlier.version {
         slot.tile is some(tile)
           and planner.is_best_trade(before, i, tile)
-          and load.pixels == after.show.animation.tiles[tile]
+          and load.pixels == after.run.animation.tiles[tile]
           and load.version == slot.version
           and not slot.is_confirmed
       } else {
@@ -180,15 +180,15 @@ pub fn Stream.wake_at(self, now: MonotonicTime) -> MonotonicTime {
 pub proof fn waits_only_for_a_receipt(stream: Stream) {
   spec books = stream.ledger
 
-  require is_caught_up(books) and books.shown == books.released < books.show.frames.size
+  require is_caught_up(books) and books.shown == books.released < books.run.frames.size
 
   claim any slot in books.slots {
     not slot.is_confirmed
       and slot.tile is some(tile)
-      and books.show.frames[books.released].tiles.has(tile)
+      and books.run.frames[books.released].tiles.has(tile)
   }
 
-  prove every tile in books.show.frames[books.released].tiles {
+  prove every tile in books.run.frames[books.released].tiles {
     planner.holds(books.slots, tile)
   } by {
     planner.never_stalls(stream.planner, books, tile)

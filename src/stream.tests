@@ -1,4 +1,5 @@
 import random
+import ./animation { Lap }
 import ./laps { Run }
 import ./panel { Panel }
 import ./samples { at, ending_dark, lettered, scrolling }
@@ -70,26 +71,26 @@ test "an animation is refused if two neighboring frames don't fit together" {
 }
 
 test "with several laps, a lap's last frame and its first have to fit together too" {
-  show = lettered("aa ab bc cd dd", lap: animation.Lap { start: 1, end: 4 })
-  expect Setup.new(show, 3, lan, 10, :laps(1)).show.slots_needed() == 3
-  expect Setup.new(show, 3, lan, 10, :laps(each(2, 1000))) fails setup.TooFewSlots {
+  animation = lettered("aa ab bc cd dd", lap: Lap { start: 1, end: 4 })
+  expect Setup.new(animation, 3, lan, 10, :laps(1)).run.slots_needed() == 3
+  expect Setup.new(animation, 3, lan, 10, :laps(each(2, 1000))) fails setup.TooFewSlots {
     frame: :in_file(1),
     needed: 4,
   }
 }
 
 test "a refusal gives the file's number for a frame of the closing" {
-  show = lettered("aa ab cd", lap: animation.Lap { start: 0, end: 2 })
-  expect Setup.new(show, 3, lan, 10, :laps(7)) fails setup.TooFewSlots {
+  animation = lettered("aa ab cd", lap: Lap { start: 0, end: 2 })
+  expect Setup.new(animation, 3, lan, 10, :laps(7)) fails setup.TooFewSlots {
     frame: :in_file(2),
     needed: 4,
   }
 }
 
 test "the black tile has to fit beside the last frame's" {
-  show = ending_dark(lettered("aa ab"))
-  expect Setup.new(show, 3, lan, 10, :laps(each(1, 4))).show.slots_needed() == 3
-  expect Setup.new(show, 2, lan, 10, :laps(each(1, 4))) fails setup.TooFewSlots {
+  animation = ending_dark(lettered("aa ab"))
+  expect Setup.new(animation, 3, lan, 10, :laps(each(1, 4))).run.slots_needed() == 3
+  expect Setup.new(animation, 2, lan, 10, :laps(each(1, 4))) fails setup.TooFewSlots {
     frame: :dark,
     needed: 3,
   }
@@ -161,16 +162,16 @@ fn play_on_bad_network(setup: Setup, words: [Text], seed: u32) {
 test "on a bad network, the panel shows every frame and never a wrong tile" (seed: u32) {
   var rng = random.new(seed)
   words = drawn_words(edit rng, 30)
-  show = lettered(words.join(" "))
-  setup = Setup.new(show, Run.new(show).slots_needed() + rng.below(3), lan, 50)
+  animation = lettered(words.join(" "))
+  setup = Setup.new(animation, Run.new(animation).slots_needed() + rng.below(3), lan, 50)
   play_on_bad_network(setup, words, seed)
 }
 
 test "packets that come laps late never change the picture" (seed: u32) {
   var rng = random.new(seed)
   words = drawn_words(edit rng, 6)
-  show = lettered(words.join(" "), lap: animation.Lap { start: 1, end: 5 })
-  setup = Setup.new(show, Run.new(show, 7).slots_needed(), lan, 50, :laps(7))
+  animation = lettered(words.join(" "), lap: Lap { start: 1, end: 5 })
+  setup = Setup.new(animation, Run.new(animation, 7).slots_needed(), lan, 50, :laps(7))
   lap = "{words[1..5].join(" ")} "
   play_on_bad_network(
     setup,
@@ -182,8 +183,9 @@ test "packets that come laps late never change the picture" (seed: u32) {
 test "on a bad network, a run that ends dark is black at its end, and nowhere else" (seed: u32) {
   var rng = random.new(seed)
   words = drawn_words(edit rng, 4)
-  show = ending_dark(lettered(words.join(" ")))
-  setup = Setup.new(show, Run.new(show, 3).slots_needed() + rng.below(3), lan, 50, :laps(3))
+  animation = ending_dark(lettered(words.join(" ")))
+  setup =
+    Setup.new(animation, Run.new(animation, 3).slots_needed() + rng.below(3), lan, 50, :laps(3))
   play_on_bad_network(setup, words + words + words + ["\0\0\0"], seed)
 }
 
@@ -228,9 +230,9 @@ fn Trial.step(edit self, delay_ms: fn(Int?) -> Int?) {
 
   @down.retain(((due, _)) => due > @ms)
   if @panel.advance(at(@ms)) is some(change) {
-    show = @stream.ledger.show
-    frame = show.frame(change.number)
-    expect @panel.picture() == frame.cells.map(cell => show.animation.tiles[frame.tiles[cell]])
+    run = @stream.ledger.run
+    frame = run.frame(change.number)
+    expect @panel.picture() == frame.cells.map(cell => run.animation.tiles[frame.tiles[cell]])
     reports.push(Report { shown: @panel.shown })
   }
 
@@ -251,9 +253,10 @@ test "whatever was lost, a panel is playing within a wait and a few round trips 
   var rng = random.new(seed)
   columns = rng.between(16, 60)
   one_way_ms = 5 * rng.between(1, 100)
-  show = scrolling(3, columns, rng.between(columns / 2, columns), 1)
+  animation = scrolling(3, columns, rng.between(columns / 2, columns), 1)
   line = Link { speed: 10_000_000, round_trip: 2ms * one_way_ms }
-  var trial = Trial.new(Setup.new(show, Run.new(show).slots_needed() + rng.below(40), line, 50))
+  var trial =
+    Trial.new(Setup.new(animation, Run.new(animation).slots_needed() + rng.below(40), line, 50))
   limit_ms = max(1000, 4 * one_way_ms + 25) + 5 * 2 * one_way_ms + 100
   (count, up_ms, down_ms) = (rng.between(1, 3), rng.between(50, 500), rng.between(200, 2000))
   var calm_since = 0
@@ -284,8 +287,8 @@ test "once answers are merely slow, only the newest message is repeated" (
 ) {
   var rng = random.new(seed)
   columns = rng.between(1, 8)
-  show = scrolling(120, columns, columns, 1)
-  var trial = Trial.new(Setup.new(show, rng.between(16, 200), lan, rng.between(5, 12)))
+  animation = scrolling(120, columns, columns, 1)
+  var trial = Trial.new(Setup.new(animation, rng.between(16, 200), lan, rng.between(5, 12)))
   while not trial.stream.is_finished() {
     is_troubled = trial.ms < 4000
     trial.step(tries => {
@@ -326,8 +329,8 @@ test "a copy of each load and layout that comes a lap later changes nothing" {
 }
 
 test "a stream that's restarted in a later lap begins with the opening" {
-  show = lettered("a b c", lap: animation.Lap { start: 1, end: 3 })
-  setup = Setup.new(show, 3, lan, 10, :laps(9))
+  animation = lettered("a b c", lap: Lap { start: 1, end: 3 })
+  setup = Setup.new(animation, 3, lan, 10, :laps(9))
   var stream = Stream.new(setup, at(0))
   expect stream.sends(0, 10) == "a b c"
   for slot in 0..3 {

@@ -17,10 +17,10 @@ pub type World {
 }
   claim slots_agree(@stream.ledger, @panel)
   claim frames_agree(@stream.ledger, @panel)
-  claim @panel.welcome.frame_count == @stream.ledger.show.frames.size
+  claim @panel.welcome.frame_count == @stream.ledger.run.frames.size
   claim every message in @messages { ledger.stands_behind(@stream.ledger, message) }
   claim every report in @reports { is_truthful(report, @panel) }
-  claim every method { @stream.ledger.show == old @stream.ledger.show }
+  claim every method { @stream.ledger.run == old @stream.ledger.run }
 
 // A panel's slot is never ahead of the ledger's. Once it has caught up, which it has if the ledger
 // says that it's confirmed, it holds the ledger's tile.
@@ -29,8 +29,8 @@ spec fn slots_agree(books: Ledger, panel: Panel) -> Bool {
     panel.slots[at].version <= slot.version
       and (if slot.is_confirmed { panel.slots[at].version == slot.version })
       and if panel.slots[at].version == slot.version and slot.tile is some(tile) {
-        tile < books.show.animation.tiles.size
-          and panel.slots[at].pixels == books.show.animation.tiles[tile]
+        tile < books.run.animation.tiles.size
+          and panel.slots[at].pixels == books.run.animation.tiles[tile]
       }
   }
 }
@@ -56,7 +56,7 @@ spec fn is_truthful(report: Report, panel: Panel) -> Bool {
 
 pub fn World.new(setup: Setup, panel_slots: SlotCount, now: MonotonicTime) -> World {
   proved require panel_slots >= setup.slot_count
-  claim result.stream.ledger.show == setup.show
+  claim result.stream.ledger.run == setup.run
 
   World { stream: Stream.new(setup, now), panel: Panel.new(setup.welcome(0), panel_slots) }
 }
@@ -81,19 +81,19 @@ pub fn World.panel_reports(edit self) { @reports.push(Report { shown: @panel.sho
 // After any steps at all, each cell shows exactly the tile that the run has there, written out.
 // The network still has every packet of the earlier laps, so this covers those too.
 pub fn World.picture(self) -> List<Pixels> {
-  spec show = @stream.ledger.show
+  spec run = @stream.ledger.run
   claim if @panel.on_screen is some(layout) {
     layout.number + 1 == @panel.shown
-      and result.size == show.frames[layout.number].cells.size
-      and every cell, position in show.frames[layout.number].cells {
-        result[cell] == show.animation.tiles[show.frames[layout.number].tiles[position]]
+      and result.size == run.frames[layout.number].cells.size
+      and every cell, position in run.frames[layout.number].cells {
+        result[cell] == run.animation.tiles[run.frames[layout.number].tiles[position]]
       }
   }
 
   // Rule 9. Once the panel has shown as many frames as its welcome gave, all of it is black.
-  claim if show.animation.ends_dark and @panel.shown == @panel.welcome.frame_count {
-    result.size == show.animation.shape.cell_count()
-      and every pixels in result { animation.is_black(pixels, show.animation.shape) }
+  claim if run.animation.ends_dark and @panel.shown == @panel.welcome.frame_count {
+    result.size == run.animation.shape.cell_count()
+      and every pixels in result { animation.is_black(pixels, run.animation.shape) }
   }
 
   @panel.picture()
