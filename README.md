@@ -155,7 +155,7 @@ Repeats go ahead of new messages. That they don't crowd those out, and that the 
 times, are only tested.
 
 **The forecast (6).** It rehearses the real server and panel logic over a model of the link. These are
-proved (src/forecast.stet, src/main.stet):
+proved (src/forecast.stet, src/wording.stet, src/main.stet):
 - Each frame that's late in the rehearsal, by however little, is in a passage. A passage begins and
   ends with a late frame, and has the right count and total delay. Passages are more than a second
   apart, and have no such gap inside.

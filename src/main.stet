@@ -13,7 +13,9 @@ import ./screen
 import ./server
 import ./setup { Setup }
 import ./source
+import ./speed
 import ./wire
+import ./wording
 
 // Streams a tiled animation to light panels that have few tile slots.
 type Command =
@@ -66,13 +68,13 @@ fn load_setup(path: Path, playback: Playback) -> Setup {
 
 fn check(setup: Setup) -> u8 {
   claim result == if Forecast.of(setup).passages.is_empty() { 0 } else { 1 }
-  claim every line in Forecast.of(setup).lines(setup) { Console.print(line) called }
+  claim every line in wording.lines(Forecast.of(setup), setup) { Console.print(line) called }
 
   outlook = Forecast.of(setup)
-  for line in outlook.lines(setup) { Console.print(line) }
+  for line in wording.lines(outlook, setup) { Console.print(line) }
   if outlook.passages.is_empty() { return 0 }
 
-  Console.print(match forecast.slower_speed(setup) {
+  Console.print(match speed.slower_speed(setup) {
     some(fps) => "It would keep time at {fps} fps."
     none => "It wouldn't keep time even at 1 fps."
   })
@@ -82,7 +84,7 @@ fn check(setup: Setup) -> u8 {
 
 // Staff see the forecast before any panel can join, but late passages are theirs to accept.
 fn serve(setup: Setup, address: net.Address) -> u8 {
-  for line in Forecast.of(setup).lines(setup) { Console.print(line) }
+  for line in wording.lines(Forecast.of(setup), setup) { Console.print(line) }
 
   _serving = serving.begin()
   socket = net.listen_udp(address.host, address.port)

@@ -1,8 +1,8 @@
 import crc
 import random
 import ./laps { Run }
-import ./forecast
 import ./samples { blacked_out_by_hand, drawn_pattern, ending_dark, lettered, long_file, scrolling }
+import ./speed
 
 fn delays(setup: Setup) -> List<Duration> { play(setup).frames.map(frame => frame.late_by) }
 
@@ -135,7 +135,7 @@ test "with a third of its speed to spare, an animation gets over any hold-up" (
   held_frames: HeldFrames,
 ) {
   var setup = drawn_setup(seed)
-  setup = setup.at_speed(wire.Fps.of((forecast.slower_speed(setup) else 0) * 2 / 3) else return)
+  setup = setup.at_speed(wire.Fps.of((speed.slower_speed(setup) else 0) * 2 / 3) else return)
   length = 1s * Int(held_frames) / setup.fps
   found = delays_with_hold_up(setup, 10, way, length)
   expect total(found[100..]) == 0s

@@ -1,6 +1,9 @@
 // Small animations and times that several modules' tests share.
 import random
 import ./animation { Animation, Beats, Frame, Lap, Shape, Side }
+import ./link { Link }
+import ./setup { Setup }
+import ./wire { Fps }
 
 pub fn at(ms: Int) -> MonotonicTime { MonotonicTime.distant_past() + Duration.from_ms(ms) }
 
@@ -21,6 +24,13 @@ pub fn lettered(words: Str, tile_side: Side = 1, lap: Lap? = none) -> Frozen<Ani
 
   tiles = List.filled_by(26, tile => List.filled(shape.tile_bytes(), 'a' + u8(tile)))
   Frozen.of(Animation.new(shape, tiles, frames, lap else Lap { start: 0, end: frames.size }))
+}
+
+// With two slots, each new tile is 136.56 ms behind the frame before (see rehearsal.tests), or
+// 5.28 ms more after a late frame, whose receipt holds up the report. Warming up takes two tiles
+// (202.08 ms), a receipt (15.36), a layout and its receipt (20.48), and the start (9.64).
+pub fn two_slots(words: Str, fps: Fps) -> Setup {
+  Setup.new(lettered(words, 20), 2, Link { speed: 100_000, round_trip: 10ms }, fps)
 }
 
 // A row of cells that scrolls by `step` in each frame. No tile comes back once it has left, so each
