@@ -4,47 +4,60 @@ import ./rehearsal { Rehearsal }
 import ./setup { Setup }
 import ./wire { Fps }
 
-// With `lap_limit`, it stops after that many laps.
-fn keeps_time_at(setup: Setup, fps: Fps, lap_limit: Int? = none) -> Bool {
-  slower = setup.at_speed(fps) catch _ { panic("a lower speed takes no more laps") }
-  var trial = Rehearsal.new(slower)
-  while trial.next_frame() is some(change) and slower.run.seams_before(change.number) != lap_limit {
+// A speed that's late usually shows it within this many laps.
+const telling_laps = 3
+
+fn slowed(setup: Setup, fps: Fps) -> Setup {
+  setup.at_speed(fps) catch _ { panic("a lower speed takes no more laps") }
+}
+
+fn keeps_time(setup: Setup) -> Bool {
+  var trial = Rehearsal.new(setup)
+  while trial.next_frame() is some(change) {
     if change.late_by > 0s { return false }
   }
 
   true
 }
 
-fn search_below(too_fast: Fps, keeps_time: fn(Fps) -> Bool) -> Fps? {
-  var good = 0, bad = Int(too_fast)
-  while bad - good > 1 {
-    fps = (good + bad) / 2
-    if keeps_time(fps) { good = fps } else { bad = fps }
+// Guesses from a run's first laps whether it keeps time.
+fn starts_well(setup: Setup) -> Bool {
+  var trial = Rehearsal.new(setup)
+  while trial.next_frame() is some(change)
+      and setup.run.seams_before(change.number) < telling_laps {
+    if change.late_by > 0s { return false }
   }
 
-  Fps.of(good)
+  true
 }
 
-// A speed that's late usually shows it within this many laps.
-const telling_laps = 3
+// Halves the range of speeds until one passes while the next one up doesn't. Returns all that
+// passed on the way, slowest first, so that one is the last.
+fn speeds_that_pass(too_fast: Fps, passes: fn(Fps) -> Bool) -> List<Fps> {
+  var passed = List<Fps>(), good = 0, bad = Int(too_fast)
+  while bad - good > 1 {
+    fps = (good + bad) / 2
+    if passes(fps) {
+      passed.push(fps)
+      good = fps
+    } else {
+      bad = fps
+    }
+  }
 
-// Guesses from a run's first laps which speeds the search will have to rehearse to the end.
+  passed
+}
+
+// Guesses which speeds the search will have to rehearse to the end of a long run.
 fn promising_speeds(setup: Setup) -> List<Fps> {
-  var speeds = List<Fps>()
-  if setup.run.lap_count <= telling_laps { return speeds }
-  _ = search_below(setup.fps, fps => {
-    starts_well = keeps_time_at(setup, fps, telling_laps)
-    if starts_well { speeds.push(fps) }
-    starts_well
-  })
-
-  speeds
+  if setup.run.lap_count <= telling_laps { return [] }
+  speeds_that_pass(setup.fps, fps => starts_well(slowed(setup, fps)))
 }
 
 // For a setup that's too fast, finds a speed that keeps time while the next one up doesn't. The
 // long rehearsals are made side by side beforehand, and a wrong guess at those costs only time.
 pub fn slower_speed(setup: Setup) -> Fps? {
-  known =
-    Map.of_pairs(parallel.map(promising_speeds(setup), fps => (fps, keeps_time_at(setup, fps))))
-  search_below(setup.fps, fps => known.get(fps) else keeps_time_at(setup, fps))
+  rehearsed = parallel.map(promising_speeds(setup), fps => (fps, keeps_time(slowed(setup, fps))))
+  known = Map.of_pairs(rehearsed)
+  speeds_that_pass(setup.fps, fps => known.get(fps) else keeps_time(slowed(setup, fps))).last()
 }
