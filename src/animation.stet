@@ -49,19 +49,20 @@ pub data Lap { start: Size, end: Size } where start < end
 
 pub fn Lap.size(self) -> Size { @end - @start }
 
-// If it ends dark, its last frame isn't from the artist's file, and its last tile may not be.
+// The artist's frames and tiles come first. Only `with_dark_frame` adds to them.
 pub type Animation {
   pub readonly shape: Shape,
   pub readonly tiles: List<Pixels>,
   pub readonly frames: List<Frame>,
   pub readonly lap: Lap,
-  pub readonly ends_dark: Bool = false,
   pub readonly file_tile_count: Size,
+  pub readonly file_frame_count: Size,
   uses: List<List<Size>>,  // for each tile, the numbers of the frames that use it, in order
 }
-  claim @lap.end <= @frames.size
-  claim if @ends_dark {
-    @lap.end < @frames.size and is_dark_frame(@frames[@frames.size - 1], @tiles, @shape)
+  claim @lap.end <= @file_frame_count <= @frames.size
+  claim if @frames.size > @file_frame_count {
+    @frames.size == @file_frame_count + 1
+      and is_dark_frame(@frames[@file_frame_count], @tiles, @shape)
   }
   claim @uses.size == @tiles.size
   claim every frame in @frames {
@@ -104,7 +105,7 @@ pub fn Animation.new(
   }
 
   claim result.shape == shape and result.tiles == old tiles and result.frames == old frames
-  claim result.lap == lap and not result.ends_dark
+  claim result.lap == lap and not result.ends_dark()
   claim result.file_frames() == result.frames and result.file_tile_count == result.tiles.size
 
   var uses = List.filled(tiles.size, List<Size>())
@@ -115,36 +116,53 @@ pub fn Animation.new(
     for tile in frame.tiles { uses[tile].push(number) }
   }
 
-  Animation { shape, file_tile_count: tiles.size, tiles, frames, lap, uses }
+  Animation {
+    shape,
+    file_tile_count: tiles.size,
+    file_frame_count: frames.size,
+    tiles,
+    frames,
+    lap,
+    uses,
+  }
 }
 
 // Adds a black frame to the closing, so that it's planned, sent and forecast like any other.
 pub fn Animation.with_dark_frame(take self) -> Animation {
-  require not @ends_dark
+  require not @ends_dark()
 
   // The artist's work stays as it was, and a tile is added only if none of its own is black.
-  claim result.ends_dark and result.shape == old @shape and result.lap == old @lap
+  claim result.ends_dark() and result.shape == old @shape and result.lap == old @lap
   claim result.file_frames() == old @frames and result.file_tile_count == old @file_tile_count
   claim result.tiles[..(old @tiles).size] == old @tiles
   claim if (any pixels in old @tiles { is_black(pixels, result.shape) }) {
     result.tiles == old @tiles
   }
 
-  var tiles = take @tiles, frames = take @frames
   black = List.filled(@shape.tile_bytes(), u8(0))
-  tile = tiles.find(black) else tiles.size
-  if tile == tiles.size { tiles.push(black) }
-  frames.push(Frame { tiles: [tile], cells: List.filled(@shape.cell_count(), u8(0)), beats: 1 })
-  Animation {
-    ..Animation.new(@shape, tiles, frames, @lap),
-    ends_dark: true,
-    file_tile_count: @file_tile_count,
+  tile = @tiles.find(black) else @tiles.size
+  if tile == @tiles.size {
+    @tiles.push(black)
+    @uses.push([])
   }
+
+  @uses[tile].push(@frames.size)
+  @frames.push(Frame { tiles: [tile], cells: List.filled(@shape.cell_count(), u8(0)), beats: 1 })
+  self
 }
 
+pub fn Animation.ends_dark(self) -> Bool { @frames.size > @file_frame_count }
+
 // The artist's frames, which are all but any dark frame.
-pub fn Animation.file_frames(self) -> [Frame] {
-  if @ends_dark { @frames[..@frames.size - 1] } else { @frames }
+pub fn Animation.file_frames(self) -> [Frame] { @frames[..@file_frame_count] }
+
+// What staff call a frame.
+pub type FrameName = in_file(number: Size) | dark
+
+pub fn Animation.frame_name(self, number: Size) -> FrameName {
+  require number < @frames.size
+
+  if number < @file_frame_count { :in_file(number) } else { :dark }
 }
 
 // The first frame from `start` on that uses the tile, or the number of frames if none does.

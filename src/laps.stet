@@ -54,6 +54,18 @@ TooManyBeats is Shown {
 
 fn beats_in(frames: [Frame]) -> Int { frames.sum(frame => Int(frame.beats)) }
 
+fn beats_in_lap(animation: Animation) -> Int {
+  beats_in(animation.frames[animation.lap.start..animation.lap.end])
+}
+
+// Staff may ask for so many laps that an Int couldn't count their beats.
+fn count_beats(animation: Animation, lap_count: LapCount) -> i128 {
+  claim result == run_beats(animation, lap_count)
+
+  proof beats_add_up(animation, lap_count)
+  i128(lap_count - 1) * beats_in_lap(animation) + beats_in(animation.file_frames())
+}
+
 // For a time, returns the fewest whole laps with which the run lasts that long.
 pub fn Length.lap_count(self, animation: Animation, fps: Fps) -> LapCount {
   claim match self {
@@ -73,10 +85,9 @@ pub fn Length.lap_count(self, animation: Animation, fps: Fps) -> LapCount {
   match self {
     :laps(count) => count
     :at_least(time) => {
-      missing_beats = Int((i128(time.micros()) * fps + 999_999).floor_div(1_000_000))
-        - beats_in(animation.file_frames())
-      1 + max(missing_beats, 0)
-        .ceil_div(beats_in(animation.frames[animation.lap.start..animation.lap.end]))
+      wanted_beats = (i128(time.micros()) * fps + 999_999).floor_div(1_000_000)
+      missing_beats = Int(wanted_beats - count_beats(animation, 1))
+      1 + max(missing_beats, 0).ceil_div(beats_in_lap(animation))
     }
   }
 }
@@ -91,19 +102,22 @@ pub fn Run.new(animation: Frozen<Animation>, lap_count: LapCount = 1) -> Run fai
     result.animation == animation and result.lap_count == lap_count
   }
 
-  proof beats_add_up(animation, lap_count)
-  lap = animation.lap
-  repeated_beats = i128(lap_count - 1) * beats_in(animation.frames[lap.start..lap.end])
-  if lap_count > 1 and repeated_beats + beats_in(animation.file_frames()) > max_beats {
-    fail TooManyBeats {}
-  }
+  if lap_count > 1 and count_beats(animation, lap_count) > max_beats { fail TooManyBeats {} }
 
+  lap = animation.lap
   Run {
     animation: animation,
     lap_count,
     frame_count: animation.frames.size + (lap_count - 1) * lap.size(),
     frames: proof_only(written_out(animation.frames, lap, lap_count)),
   }
+}
+
+// The length of the artist's run, which is what staff ask for and are told.
+pub fn Run.beats(self) -> Int {
+  claim result == run_beats(@animation, @lap_count)
+
+  Int(count_beats(@animation, @lap_count))
 }
 
 // Whether a frame of the file is played after just this many seams. The opening is part of the
@@ -208,7 +222,7 @@ pub fn Run.slots_needed(self) -> Int { @slots_needed_for(@fullest_frame()) }
 
 // Rule 9. A run that ends dark is the artist's run, whole, and then one dark frame.
 pub proof fn goes_dark_only_at_the_end(run: Run) {
-  require run.animation.ends_dark
+  require run.animation.ends_dark()
 
   spec animation = run.animation
   spec last = run.frames.size - 1

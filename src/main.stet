@@ -54,7 +54,7 @@ fn Playback.length(self) -> Length {
 }
 
 fn load_setup(path: Path, playback: Playback) -> Setup {
-  claim if succeeds { result.run.animation.ends_dark == playback.end_dark }
+  claim if succeeds { result.run.animation.ends_dark() == playback.end_dark }
 
   animation = source.parse(io.read_text(path))
   Setup.new(

@@ -110,13 +110,13 @@ pub fn play(setup: Setup) -> Outcome {
     }
   }
 
-  var rehearsal = Rehearsal.new(setup), warm_up = 0s, beats = 0, frames = List<Timing>()
+  var rehearsal = Rehearsal.new(setup), warm_up = 0s, beats_so_far = 0, frames = List<Timing>()
   while rehearsal.next_frame() is some(change) {
     if change.number == 0 { warm_up = rehearsal.elapsed() }
-    frames.push(Timing { due_at: 1s * beats / setup.fps, late_by: change.late_by })
-    beats += setup.run.frame(change.number).beats
+    frames.push(Timing { due_at: 1s * beats_so_far / setup.fps, late_by: change.late_by })
+    beats_so_far += setup.run.frame(change.number).beats
   }
 
-  if setup.run.animation.ends_dark { beats -= 1 }  // The length is that of the artist's work.
-  Outcome { warm_up, length: 1s * beats / setup.fps, load_count: rehearsal.load_count(), frames }
+  length = 1s * setup.run.beats() / setup.fps
+  Outcome { warm_up, length, load_count: rehearsal.load_count(), frames }
 }

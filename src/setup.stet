@@ -1,6 +1,6 @@
 // An animation together with the panels, link and speed that it's to be played on, and for how
 // long.
-import ./animation { Animation, fits }
+import ./animation { Animation, FrameName, fits }
 import ./laps { Length, Run }
 import ./link { Link }
 import ./panel { SlotCount }
@@ -15,8 +15,6 @@ pub type Setup {
 }
   claim fits(@run.frames, @slot_count)
   claim @run.lap_count == @length.lap_count(@run.animation, @fps)
-
-pub type FrameName = in_file(number: Size) | dark
 
 pub data TooFewSlots { frame: FrameName, needed: Int }
 
@@ -49,7 +47,7 @@ pub fn Setup.new(
   claim if fails TooFewSlots(refusal) {
     match refusal.frame {
       :in_file(number) => number < animation.file_frames().size
-      :dark => animation.ends_dark
+      :dark => animation.ends_dark()
     }
   }
 
@@ -57,9 +55,7 @@ pub fn Setup.new(
   fullest = run.fullest_frame()
   needed = run.slots_needed_for(fullest)
   if needed > slot_count {
-    number = run.file_number(fullest)
-    frame: FrameName = if number < animation.file_frames().size { :in_file(number) } else { :dark }
-    fail TooFewSlots { frame, needed }
+    fail TooFewSlots { frame: animation.frame_name(run.file_number(fullest)), needed }
   }
 
   Setup { run, slot_count, link, fps, length }

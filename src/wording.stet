@@ -104,7 +104,7 @@ pub fn lines(forecast: Forecast, setup: Setup) -> List<Text> {
   }
 
   run = setup.run
-  frames = run.animation.file_frames().size.with_noun("frame", "frames")
+  frames = run.animation.file_frame_count.with_noun("frame", "frames")
   tiles = run.animation.file_tile_count.with_noun("tile", "tiles")
   in_laps = if run.lap_count == 1 { "" } else { " in {run.lap_count.with_commas()} laps" }
   verdict = match forecast.passages.size {

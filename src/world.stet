@@ -91,7 +91,7 @@ pub fn World.picture(self) -> List<Pixels> {
   }
 
   // Rule 9. Once the panel has shown as many frames as its welcome gave, all of it is black.
-  claim if run.animation.ends_dark and @panel.shown == @panel.welcome.frame_count {
+  claim if run.animation.ends_dark() and @panel.shown == @panel.welcome.frame_count {
     result.size == run.animation.shape.cell_count()
       and every pixels in result { animation.is_black(pixels, run.animation.shape) }
   }
