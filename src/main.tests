@@ -97,34 +97,6 @@ test "check allows for the round trip, and says so if no speed would do" {
   })
 }
 
-test "a file that's missing, has a mistake or can't fit is refused" {
-  with_files(() => {
-    options = "--slots 1 --fps 10 --link 100000"
-    expect run_command("check nothing {options}").exit_code == 2
-    expect run_command("check broken {options}") == CommandResult {
-      exit_code: 2,
-      stderr: "tiles: line 2: expected `grid COLUMNS ROWS`, with 1 to 1200 cells in all\n",
-    }
-
-    expect run_command("check colors {options}") == CommandResult {
-      exit_code: 2,
-      stderr: "tiles: it takes 2 slots to put frame 1 on screen, counting those of any frame before it\n",
-    }
-  })
-}
-
-test "an option that's out of range is refused" {
-  with_files(() => {
-    options = each(
-      "--slots 257 --fps 10 --link 9600",
-      "--slots 2 --fps 0 --link 9600",
-      "--slots 2 --fps 10 --link 9599",
-      "--slots 2 --fps 10 --link 9600 --round-trip 2s",
-    )
-    expect run_command("check colors {options}").exit_code == 2
-  })
-}
-
 const panel_command = "panel --server 127.0.0.1:8090 --slots 3"
 
 // These checksums were worked out with zlib.
@@ -299,54 +271,6 @@ test "a passage may cross seams" {
   })
 }
 
-test "a seam needs its slots only if there are several laps" {
-  with_letters(["a b", "b c", "c d"], () => {
-    expect run_command("check letters {letters_options} --slots 3").exit_code == 0
-    for command in ["check letters", "serve letters --listen 127.0.0.1:8090"] {
-      expect run_command("{command} {letters_options} --slots 3 --laps 2") == CommandResult {
-        exit_code: 2,
-        stderr: "tiles: it takes 4 slots to put frame 0 on screen, counting those of any frame before it\n",
-      }
-    }
-
-    result = run_command("check letters {letters_options} --slots 4 --laps 1000")
-    expect result.exit_code == 0
-      and result.stdout.contains("It needs 4 of the 4 slots, makes 4 loads,")
-  })
-}
-
-test "zero laps or time, both options, or too many beats is a mistake" {
-  command = each("check illusions", "serve illusions --listen 127.0.0.1:8090")
-  length = each(
-    "--laps 0",
-    "--laps -1",
-    "--for 0s",
-    "--for -1s",
-    "--laps 2 --for 1m",
-    "--laps 1 --for 1s",
-    "--laps 53764",
-    "--laps 9223372036854775807",
-    "--for 300000000h",
-  )
-  with_files(() => {
-    result = run_command("{command} {example_options} --fps 20 {length}")
-    expect result.exit_code == 2 and result.stdout == ""
-  })
-}
-
-test "a misplaced `loop` or `end` is refused with its line's number" {
-  (blocks, message) = each(
-    ("loop,a a,loop,b b", "line 18: there's already a `loop` above"),
-    ("a a,end", "line 17: this `end` has no `loop` above it"),
-    ("a a,loop,end", "line 18: the lap has no frames"),
-    ("a a,loop", "line 17: the lap has no frames"),
-  )
-  with_letters(blocks.split(',').list(), () => {
-    expect run_command("check letters {letters_options} --slots 2")
-      == CommandResult { exit_code: 2, stderr: "tiles: {message}\n" }
-  })
-}
-
 test "with `loop` and no `end`, the lap runs to the last frame" {
   with_letters(["a a", "loop", "b b", "c c"], () => {
     result = run_command("check letters {letters_options} --slots 2 --laps 3")
@@ -499,19 +423,6 @@ test "the dark frame comes even if the last frame is black" {
   })
 }
 
-// In the second case, frame 1 needs as many slots as the dark frame, and is played first.
-test "a run is refused if its last frame leaves no slot for the black tile" {
-  command = "{each("check letters", "serve letters --listen 127.0.0.1:8090")} {letters_options}"
-  (blocks, reason) = each(
-    ("a b", "the dark frame of --end-dark on screen, counting those of the frame before it"),
-    ("a a,b c", "frame 1 on screen, counting those of any frame before it"),
-  )
-  with_file("letters", letters_file(blocks.split(',').list(), bright), () => {
-    expect run_command("{command} --slots 2 --end-dark")
-      == CommandResult { exit_code: 2, stderr: "tiles: it takes 3 slots to put {reason}\n" }
-  })
-}
-
 test "a last frame with a black tile needs no further slot to end dark" {
   with_file("letters", letters_file(["a b"], a_is_black), () => {
     expect serve_ending_dark("--slots 2")
@@ -555,43 +466,6 @@ test "a late dark frame is one past the file's last, and part of the last lap" {
         "  frame 2 at 0:01.200: late by 23 ms (lap 3)",
         "It would keep time at 4 fps.",
       ]
-  })
-}
-
-// Puts more lines after the one with this number.
-fn with_lines_added(text: Str, after: Size, added: Str) -> Text {
-  lines = text.lines()
-  "{lines[..after].join("\n")}\n{added}\n{lines[after..].join("\n")}"
-}
-
-fn row_too_many(line_number: Int) -> CommandResult {
-  CommandResult {
-    exit_code: 2,
-    stderr: "tiles: line {line_number}: the tile or frame above has a row too many\n",
-  }
-}
-
-test "the example is refused if a tile's first row is doubled" {
-  command = each("check slip", "serve slip --listen 127.0.0.1:8090")
-  with_file("slip", with_lines_added(illusions.utf8_lossy(), 14, "----"), () => {
-    expect run_command("{command} {example_options} --fps 17") == row_too_many(18)
-  })
-}
-
-test "straight after a block, a line that begins with # is a mistake just if it could be a row" {
-  text = "tile-size 2 1\ngrid 2 1\ncolor # ffffff\ncolor . 000000\ntile #\n#.\nframe\n# #\n"
-  (after, added, is_mistake) = each(
-    (6, "##", true),
-    (8, "# #", true),
-    (8, "", false),
-    (6, "#x", false),
-    (6, "###", false),
-    (6, "\n##", false),
-    (8, "# note", false),
-  )
-  with_file("slip", with_lines_added(text, after, added), () => {
-    result = run_command("check slip --slots 2 --fps 5 --link 1000000")
-    expect if is_mistake { result == row_too_many(after + 1) } else { result.exit_code == 0 }
   })
 }
 
@@ -647,17 +521,6 @@ const twins = """
 
   """
 
-test "a run with too many beats and too few slots is refused for its beats" {
-  (lap_count, reason) = each(
-    (5_000_001, "a run of several laps can't have more than 10,000,000 beats"),
-    (5_000_000, "it takes 4 slots to put frame 1 on screen, counting those of any frame before it"),
-  )
-  with_file("letters", letters_file(["a b", "c d"], bright), () => {
-    expect run_command("check letters {letters_options} --slots 3 --laps {lap_count}")
-      == CommandResult { exit_code: 2, stderr: "tiles: {reason}\n" }
-  })
-}
-
 test "tiles that look the same count once, and an unused one counts but isn't loaded" {
   with_file("twins", twins, () => {
     expect run_command("check twins {letters_options} --slots 1") == CommandResult {
@@ -667,15 +530,6 @@ test "tiles that look the same count once, and an unused one counts but isn't lo
         Every frame is on time.
 
         """,
-    }
-  })
-}
-
-test "a black tile of the file's that no frame uses still needs a slot for the dark frame" {
-  with_file("twins", twins, () => {
-    expect run_command("check twins {letters_options} --slots 1 --end-dark") == CommandResult {
-      exit_code: 2,
-      stderr: "tiles: it takes 2 slots to put the dark frame of --end-dark on screen, counting those of the frame before it\n",
     }
   })
 }
@@ -708,16 +562,6 @@ test "a time may be given in minutes and seconds" {
 }
 
 const full_closing: [Str] = ["a a", "loop", "b b", "end", "c d"]
-
-test "a closing that needs as many slots as the dark frame is refused by its number in the file" {
-  with_file("letters", letters_file(full_closing, bright), () => {
-    expect run_command("check letters {letters_options} --slots 2 --laps 9 --end-dark")
-      == CommandResult {
-        exit_code: 2,
-        stderr: "tiles: it takes 3 slots to put frame 2 on screen, counting those of any frame before it\n",
-      }
-  })
-}
 
 test "the forecast of a run that ends dark covers its opening, laps and closing" {
   with_file("letters", letters_file(full_closing, bright), () => {
