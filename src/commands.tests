@@ -1,6 +1,7 @@
 // Files and helpers for the tests of the commands, which run the real main on a simulated disk,
 // network and clock. Those tests are grouped by what a user sees:
 // - main_refusals.tests has the files, options and runs that are refused.
+// - main_check.tests has the forecasts that `check` prints.
 import server/scenarios { CommandResult, run_command }
 import ./main
 

@@ -17,22 +17,6 @@ fn colors_file() -> Text {
 
 const illusions: [u8] = embed "../examples/illusions.tiles"
 
-// The same, with `loop` before frame 9 and `end` after frame 31.
-fn looped_illusions() -> Text {
-  var text = "", number = 0
-  for line in illusions.utf8_lossy().lines() {
-    if line.starts_with("frame") {
-      if number == 9 { text.add("loop\n") }
-      if number == 32 { text.add("end\n") }
-      number += 1
-    }
-
-    text.add("{line}\n")
-  }
-
-  text
-}
-
 // Takes `loop`, `end` or a frame's two cells for each block. The first is on line 15.
 fn letters_file(blocks: [Str], colors: [Str]) -> Text {
   var text = "tile-size 1 1\ngrid 2 1\n"
@@ -54,47 +38,12 @@ fn with_file(name: Str, text: Str, scenario: fn()) {
 
 fn with_files(scenario: fn()) {
   colors = colors_file()
-  looped = looped_illusions()
   files: [(Str, [u8])] = [
     ("colors", colors),
     ("illusions", illusions),
-    ("looped", looped),
     ("broken", "tile-size 1 1\ngrid 1"),
   ]
   scenarios.run(main, autostart: false, files: files, scenario)
-}
-
-test "check names a passage that would be late, and a speed that would do" {
-  with_files(() => {
-    expect run_command("check colors --slots 2 --fps 10 --link 100000") == CommandResult {
-      exit_code: 1,
-      stdout: """
-        4 frames and 3 tiles, lasting 0:01.200 at 10 fps.
-        It needs 2 of the 2 slots, makes 4 loads, and starts after 248 ms.
-        1 passage would outrun the link:
-          frame 2 at 0:00.600: late by 37 ms
-        It would keep time at 7 fps.
-
-        """,
-    }
-  })
-}
-
-test "check passes with more slots, a lower speed or a faster link" {
-  with_files(() => {
-    options =
-      each("3 --fps 10 --link 100000", "2 --fps 7 --link 100000", "2 --fps 10 --link 200000")
-    result = run_command("check colors --slots {options}")
-    expect result.exit_code == 0 and result.stdout.ends_with("Every frame is on time.\n")
-  })
-}
-
-test "check allows for the round trip, and says so if no speed would do" {
-  with_files(() => {
-    result = run_command("check colors --slots 2 --fps 10 --link 100000 --round-trip 500ms")
-    expect result.exit_code == 1
-      and result.stdout.ends_with("It wouldn't keep time even at 1 fps.\n")
-  })
 }
 
 const panel_command = "panel --server 127.0.0.1:8090 --slots 3"
@@ -217,67 +166,7 @@ test "over a slow link, the frames that are late are just those that were foreca
   })
 }
 
-const example_options = "--slots 12 --link 19200"
 const letters_options = "--fps 5 --link 1000000"
-
-test "a time gives the fewest laps that fill it" {
-  (time, count) = each(("27900ms", 3), ("27901ms", 4))
-  with_files(() => {
-    expect run_command("check illusions {example_options} --fps 20 --for {time}").stdout
-      .starts_with("33 frames and 25 tiles in {count} laps, lasting ")
-  })
-}
-
-test "the forecast of one lap says nothing of laps" {
-  command = "check {each("illusions", "looped")} {example_options} --fps 20"
-  with_files(() => {
-    expect run_command("{command}{each("", " --laps 1", " --for 1s")}") == CommandResult {
-      exit_code: 1,
-      stdout: """
-        33 frames and 25 tiles, lasting 0:09.300 at 20 fps.
-        It needs 6 of the 12 slots, makes 25 loads, and starts after 1,156 ms.
-        1 passage would outrun the link:
-          frames 19 to 20 at 0:07.000 to 0:07.100: 2 late, by 63 ms in all
-        It would keep time at 17 fps.
-
-        """,
-    }
-  })
-}
-
-test "laps that are late in the same way share a line" {
-  with_files(() => {
-    expect run_command("check looped {example_options} --fps 20 --laps 4") == CommandResult {
-      exit_code: 1,
-      stdout: """
-        33 frames and 25 tiles in 4 laps, lasting 0:15.000 at 20 fps.
-        It needs 6 of the 12 slots, makes 59 loads, and starts after 1,156 ms.
-        4 passages would outrun the link:
-          frames 19 to 20 at 0:07.000 to 0:07.100: 2 late, by 110 ms in all (lap 1)
-          frames 11 to 20 at 0:08.400 to 0:09.000: 8 late, by 278 ms in all (lap 2, and 2 more like it)
-        It would keep time at 13 fps.
-
-        """,
-    }
-  })
-}
-
-test "a passage may cross seams" {
-  with_files(() => {
-    expect run_command("check looped {example_options} --fps 30 --laps 4").stdout.lines()[2..4] == [
-      "1 passage would outrun the link:",
-      "  frames 18 to 32 at 0:04.600 to 0:09.333: 84 late, by 2,595 ms in all (laps 1 to 4)",
-    ]
-  })
-}
-
-test "with `loop` and no `end`, the lap runs to the last frame" {
-  with_letters(["a a", "loop", "b b", "c c"], () => {
-    result = run_command("check letters {letters_options} --slots 2 --laps 3")
-    expect result.exit_code == 0
-      and result.stdout.starts_with("3 frames and 4 tiles in 3 laps, lasting 0:01.400 at 5 fps.\n")
-  })
-}
 
 const short_run: [Str] = ["a a", "loop", "b b", "c c", "end", "d d"]
 
@@ -330,27 +219,6 @@ test "panels that join in different laps each show the whole run, on time" {
     })
 
     for result in results { expect result == CommandResult { stdout: short_run_frames } }
-  })
-}
-
-test "the help of check and serve has --end-dark" {
-  with_files(() => {
-    help = run_command("{each("check", "serve")} --help").stdout.words().list().join(" ")
-    expect help.contains(" --end-dark show one black frame when the run is over ")
-  })
-}
-
-test "ending dark adds a load to the forecast, and leaves its first line alone" {
-  (option, loads) = each((" --end-dark", 26), ("", 25))
-  with_files(() => {
-    expect run_command("check illusions {example_options} --fps 17{option}") == CommandResult {
-      stdout: """
-        33 frames and 25 tiles, lasting 0:10.941 at 17 fps.
-        It needs 6 of the 12 slots, makes {loads} loads, and starts after 1,156 ms.
-        Every frame is on time.
-
-        """,
-    }
   })
 }
 
@@ -409,13 +277,6 @@ test "panels that play at the same time each go dark after the closing" {
   })
 }
 
-test "a black tile of the file's isn't loaded again for the dark frame" {
-  with_file("letters", letters_file(["a a", "b b", "c c"], a_is_black), () => {
-    expect run_command("check letters {letters_options} --slots 3{each("", " --end-dark")}").stdout
-      .contains(" makes 3 loads,")
-  })
-}
-
 test "the dark frame comes even if the last frame is black" {
   with_file("letters", letters_file(["b b", "a a"], a_is_black), () => {
     _ = serve_ending_dark("--slots {each(2, 3)}")
@@ -429,43 +290,6 @@ test "a last frame with a black tile needs no further slot to end dark" {
       .stdout()
       .contains("It needs 2 of the 2 slots, makes 2 loads,")
     expect run_command(panel_command).stdout.ends_with("frame 1 {checksum_of("black")}\n")
-  })
-}
-
-fn red_then_green() -> Text {
-  var text = "tile-size 20 20\ngrid 1 1\ncolor r ff0000\ncolor g 00ff00\n"
-  for name in ["r", "g"] { text.add("tile {name}\n{"{name.repeat(20)}\n".repeat(20)}") }
-  text + "frame\nr\nframe\ng\n"
-}
-
-const check_two = "check two --slots 2 --fps 5 --link 57600"
-
-test "a late dark frame is reported, and the suggested speed allows for it" {
-  with_file("two", red_then_green(), () => {
-    expect run_command(check_two).exit_code == 0
-    expect run_command("{check_two} --end-dark") == CommandResult {
-      exit_code: 1,
-      stdout: """
-        2 frames and 2 tiles, lasting 0:00.400 at 5 fps.
-        It needs 2 of the 2 slots, makes 3 loads, and starts after 412 ms.
-        1 passage would outrun the link:
-          frame 2 at 0:00.400: late by 23 ms
-        It would keep time at 4 fps.
-
-        """,
-    }
-  })
-}
-
-// At 4 fps, this time takes two laps and not three.
-test "a late dark frame is one past the file's last, and part of the last lap" {
-  with_file("two", red_then_green(), () => {
-    expect run_command("{check_two} --end-dark {each("--laps 3", "--for 1s")}").stdout.lines()[2..]
-      == [
-        "1 passage would outrun the link:",
-        "  frame 2 at 0:01.200: late by 23 ms (lap 3)",
-        "It would keep time at 4 fps.",
-      ]
   })
 }
 
@@ -521,19 +345,6 @@ const twins = """
 
   """
 
-test "tiles that look the same count once, and an unused one counts but isn't loaded" {
-  with_file("twins", twins, () => {
-    expect run_command("check twins {letters_options} --slots 1") == CommandResult {
-      stdout: """
-        1 frame and 2 tiles, lasting 0:00.600 at 5 fps.
-        It needs 1 of the 1 slots, makes 1 load, and starts after 28 ms.
-        Every frame is on time.
-
-        """,
-    }
-  })
-}
-
 test "a black tile of the file's that no frame uses is loaded for the dark frame" {
   with_file("twins", twins, () => {
     serving =
@@ -544,35 +355,5 @@ test "a black tile of the file's that no frame uses is loaded for the dark frame
       "It needs 2 of the 2 slots, makes 2 loads, and starts after 29 ms.",
     ]
     expect run_command("panel --server 127.0.0.1:8090 --slots 256") == showing("red black")
-  })
-}
-
-test "a time may be given in minutes and seconds" {
-  with_files(() => {
-    expect run_command("check illusions {example_options} --fps 17 --for {each("1m30s", "90s")}")
-      == CommandResult {
-        stdout: """
-          33 frames and 25 tiles in 9 laps, lasting 1:38.470 at 17 fps.
-          It needs 6 of the 12 slots, makes 225 loads, and starts after 1,156 ms.
-          Every frame is on time.
-
-          """,
-      }
-  })
-}
-
-const full_closing: [Str] = ["a a", "loop", "b b", "end", "c d"]
-
-test "the forecast of a run that ends dark covers its opening, laps and closing" {
-  with_file("letters", letters_file(full_closing, bright), () => {
-    expect run_command("check letters {letters_options} --slots 3 --laps 9 --end-dark")
-      == CommandResult {
-        stdout: """
-          3 frames and 4 tiles in 9 laps, lasting 0:02.200 at 5 fps.
-          It needs 3 of the 3 slots, makes 5 loads, and starts after 32 ms.
-          Every frame is on time.
-
-          """,
-      }
   })
 }
