@@ -2,6 +2,7 @@
 // network and clock. Those tests are grouped by what a user sees:
 // - main_refusals.tests has the files, options and runs that are refused.
 // - main_check.tests has the forecasts that `check` prints.
+// - main_serve.tests has what panels show when `serve` plays to them.
 import server/scenarios { CommandResult, run_command }
 import ./main
 
@@ -12,8 +13,7 @@ pub fn illusions() -> Text { illusions_bytes.utf8_lossy() }
 pub const illusions_options = "--slots 12 --link 19200"
 
 // Two cells, and four tiles of one pixel: a is red unless it's given another color, b is green, c
-// is blue and d is yellow. Takes `loop`, `end` or a frame's cells for each block, as in "a a,loop,b
-// c". The first block is on line 15.
+// is blue and d is yellow. Takes blocks such as "a a,loop,b c", and puts the first on line 15.
 pub fn letters(blocks: Str, color_of_a: Str = "ff0000") -> Text {
   var text = "tile-size 1 1\ngrid 2 1\n"
   colors: [(Str, Str)] = [("a", color_of_a), ("b", "00ff00"), ("c", "0000ff"), ("d", "ffff00")]
