@@ -1,12 +1,10 @@
 import ./link { Link }
-import ./samples { at, lettered }
+import ./samples { at, lan, lettered }
 
 const nothing_yet = Report { shown: 0 }
 
 // Its peers are numbers, and its animation is one frame.
-fn new_hub() -> Hub<Int> {
-  Hub.new<Int>(Setup.new(lettered("a"), 2, Link { speed: 1_000_000, round_trip: 10ms }, 10))
-}
+fn new_hub() -> Hub<Int> { Hub.new<Int>(Setup.new(lettered("a"), 2, lan, 10)) }
 
 const nonce: u64 = 42
 

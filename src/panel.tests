@@ -1,12 +1,11 @@
 import ./animation { Shape }
+import ./samples { at }
 
 // It has two cells of one pixel, and three slots. A beat lasts for 100 ms.
 fn new_panel(frame_count: u32 = 20) -> Panel {
   shape = Shape { tile_width: 1, tile_height: 1, columns: 2, rows: 1 }
   Panel.new(Welcome { stream: 1, shape, fps: 10, frame_count }, 3)
 }
-
-fn at(ms: Int) -> MonotonicTime { MonotonicTime.distant_past() + Duration.from_ms(ms) }
 
 fn load(slot: u8, version: u32, gray: u8) -> ToPanel {
   :load(Load { slot, version, pixels: [gray, gray, gray] })

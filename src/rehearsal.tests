@@ -1,7 +1,9 @@
 import crc
 import random
 import ./laps { Run }
-import ./samples { blacked_out_by_hand, drawn_pattern, ending_dark, lettered, long_file, scrolling }
+import ./samples {
+  blacked_out_by_hand, drawn_pattern, drawn_words, ending_dark, lettered, long_file, scrolling,
+}
 import ./speed
 
 fn delays(setup: Setup) -> List<Duration> { play(setup).frames.map(frame => frame.late_by) }
@@ -33,7 +35,7 @@ test "on a slow link that loses nothing, no tile is sent twice" {
 
 test "any setup plays to its end" (seed: u32, link: Link, fps: wire.Fps) {
   var rng = random.new(seed)
-  words = List.filled_by(20, _ => "{Char('a' + u8(rng.below(9)))}{Char('a' + u8(rng.below(9)))}")
+  words = drawn_words(edit rng, 20)
   animation = lettered(words.join(" "), tile_side: rng.between(1, 20))
   expect delays(Setup.new(animation, Run.new(animation).slots_needed(), link, fps)).size == 20
 }

@@ -1,4 +1,4 @@
-// Small animations and times that several modules' tests share.
+// Small animations, links and times that several modules' tests share.
 import random
 import ./animation { Animation, Beats, Frame, Lap, Shape, Side }
 import ./link { Link }
@@ -6,6 +6,8 @@ import ./setup { Setup }
 import ./wire { Fps }
 
 pub fn at(ms: Int) -> MonotonicTime { MonotonicTime.distant_past() + Duration.from_ms(ms) }
+
+pub const lan = Link { speed: 1_000_000, round_trip: 10ms }
 
 // Takes a word for each frame, with a letter for the tile in each cell, as in "ab ab cd". Every
 // byte of a tile's pixels is its letter, and "a" is tile 0. With no `lap`, all the frames repeat.
@@ -54,12 +56,22 @@ pub fn scrolling(
   Frozen.of(Animation.new(shape, tiles, frames, Lap { start: 0, end: frame_count }))
 }
 
+// Draws a word for each frame, to give to `lettered`.
+pub fn drawn_words(
+  edit rng: random.Rng,
+  count: Size,
+  cells: Size = 2,
+  tile_count: Int = 9,
+) -> List<Text> {
+  List.filled_by(count, _ => {
+    List.filled_by(cells, _ => "{Char('a' + u8(rng.below(tile_count)))}").join("")
+  })
+}
+
 // Up to a dozen frames of two cells and a few beats, any stretch of which may be the lap.
 pub fn drawn_pattern(edit rng: random.Rng) -> Frozen<Animation> {
-  words = List.filled_by(rng.between(1, 12), _ => {
-    "{Char('a' + u8(rng.below(9)))}{Char('a' + u8(rng.below(9)))}"
-  })
-
+  frame_count = rng.between(1, 12)
+  words = drawn_words(edit rng, frame_count)
   animation = lettered(words.join(" "), tile_side: rng.between(1, 20))
   frames = animation.frames.map(frame => Frame { ..frame, beats: Beats(1 << rng.below(5)) })
   start = rng.below(frames.size)

@@ -3,11 +3,11 @@ import ./animation { Lap }
 import ./forecast { Forecast }
 import ./laps { Run }
 import ./link { Link }
-import ./samples { drawn_pattern, lettered, two_slots }
+import ./samples { drawn_pattern, drawn_words, lettered, two_slots }
 
 test "the forecast passes at the suggested speed, and not at the next one up" (seed: u32) {
   var rng = random.new(seed)
-  words = List.filled_by(12, _ => "{Char('a' + u8(rng.below(9)))}{Char('a' + u8(rng.below(9)))}")
+  words = drawn_words(edit rng, 12)
   animation = lettered(words.join(" "), tile_side: rng.between(1, 20))
   line = Link { speed: rng.between(9600, 200_000), round_trip: 1ms * rng.between(5, 100) }
   var setup = Setup.new(animation, Run.new(animation).slots_needed() + rng.below(3), line, 1000)

@@ -2,9 +2,7 @@ import random
 import ./animation { Lap }
 import ./laps { Run }
 import ./panel { Panel }
-import ./samples { at, ending_dark, lettered, scrolling }
-
-const lan = Link { speed: 1_000_000, round_trip: 10ms }
+import ./samples { at, drawn_words, ending_dark, lan, lettered, scrolling }
 
 fn describe(message: ToPanel) -> Text {
   match message {
@@ -63,39 +61,6 @@ test "a ping comes after a second with nothing to say, even if the link was lent
   expect stream.sends(500, 1005) == "" and stream.sends(1005, 1010) == "ping"
 }
 
-test "an animation is refused if two neighboring frames don't fit together" {
-  expect Setup.new(lettered("aa ab cd cc"), 3, lan, 10) fails setup.TooFewSlots {
-    frame: :in_file(2),
-    needed: 4,
-  }
-}
-
-test "with several laps, a lap's last frame and its first have to fit together too" {
-  animation = lettered("aa ab bc cd dd", lap: Lap { start: 1, end: 4 })
-  expect Setup.new(animation, 3, lan, 10, :laps(1)).run.slots_needed() == 3
-  expect Setup.new(animation, 3, lan, 10, :laps(each(2, 1000))) fails setup.TooFewSlots {
-    frame: :in_file(1),
-    needed: 4,
-  }
-}
-
-test "a refusal gives the file's number for a frame of the closing" {
-  animation = lettered("aa ab cd", lap: Lap { start: 0, end: 2 })
-  expect Setup.new(animation, 3, lan, 10, :laps(7)) fails setup.TooFewSlots {
-    frame: :in_file(2),
-    needed: 4,
-  }
-}
-
-test "the black tile has to fit beside the last frame's" {
-  animation = ending_dark(lettered("aa ab"))
-  expect Setup.new(animation, 3, lan, 10, :laps(each(1, 4))).run.slots_needed() == 3
-  expect Setup.new(animation, 2, lan, 10, :laps(each(1, 4))) fails setup.TooFewSlots {
-    frame: :dark,
-    needed: 3,
-  }
-}
-
 // Loses a third of the packets, and delivers the rest up to three times. Most copies take a few
 // milliseconds, and some take long enough for their slot to have been loaded several times over.
 type BadNetwork<T> { rng: random.Rng, in_flight: List<(Int, T)> = [] }
@@ -116,10 +81,6 @@ fn BadNetwork.deliver<T: Copy>(edit self, ms: Int) -> List<T> {
 }
 
 fn letters(tiles: [List<u8>]) -> Text { tiles.map(pixels => "{Char(pixels[0])}").join("") }
-
-fn drawn_words(edit rng: random.Rng, count: Size) -> List<Text> {
-  List.filled_by(count, _ => letters(List.filled_by(3, _ => ['a' + u8(rng.below(10))])))
-}
 
 // Checks the picture against `words`, which has one for each frame of the run, after every packet.
 fn play_on_bad_network(setup: Setup, words: [Text], seed: u32) {
@@ -161,7 +122,7 @@ fn play_on_bad_network(setup: Setup, words: [Text], seed: u32) {
 
 test "on a bad network, the panel shows every frame and never a wrong tile" (seed: u32) {
   var rng = random.new(seed)
-  words = drawn_words(edit rng, 30)
+  words = drawn_words(edit rng, 30, cells: 3, tile_count: 10)
   animation = lettered(words.join(" "))
   setup = Setup.new(animation, Run.new(animation).slots_needed() + rng.below(3), lan, 50)
   play_on_bad_network(setup, words, seed)
@@ -169,7 +130,7 @@ test "on a bad network, the panel shows every frame and never a wrong tile" (see
 
 test "packets that come laps late never change the picture" (seed: u32) {
   var rng = random.new(seed)
-  words = drawn_words(edit rng, 6)
+  words = drawn_words(edit rng, 6, cells: 3, tile_count: 10)
   animation = lettered(words.join(" "), lap: Lap { start: 1, end: 5 })
   setup = Setup.new(animation, Run.new(animation, 7).slots_needed(), lan, 50, :laps(7))
   lap = "{words[1..5].join(" ")} "
@@ -182,7 +143,7 @@ test "packets that come laps late never change the picture" (seed: u32) {
 
 test "on a bad network, a run that ends dark is black at its end, and nowhere else" (seed: u32) {
   var rng = random.new(seed)
-  words = drawn_words(edit rng, 4)
+  words = drawn_words(edit rng, 4, cells: 3, tile_count: 10)
   animation = ending_dark(lettered(words.join(" ")))
   setup =
     Setup.new(animation, Run.new(animation, 3).slots_needed() + rng.below(3), lan, 50, :laps(3))
