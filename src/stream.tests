@@ -1,8 +1,8 @@
 import random
 import ./animation { Lap }
 import ./laps { Run }
-import ./panel { Panel }
 import ./samples { at, drawn_words, ending_dark, lan, lettered, scrolling }
+import ./trial { Trial, pictures_of, pictures_of_words }
 
 fn describe(message: ToPanel) -> Text {
   match message {
@@ -63,61 +63,24 @@ test "a ping comes after a second with nothing to say, even if the link was lent
 
 // Loses a third of the packets, and delivers the rest up to three times. Most copies take a few
 // milliseconds, and some take long enough for their slot to have been loaded several times over.
-type BadNetwork<T> { rng: random.Rng, in_flight: List<(Int, T)> = [] }
-
-fn BadNetwork.send<T: Copy>(edit self, message: T, ms: Int) {
-  from message
-
-  if @rng.below(3) == 0 { return }
-  for _ in 0..@rng.between(1, 3) {
-    @in_flight.push((ms + @rng.below(if @rng.below(3) == 0 { 1500 } else { 20 }), message))
-  }
+fn bad_network(edit rng: random.Rng) -> List<Int> {
+  if rng.below(3) == 0 { return [] }
+  copies = rng.between(1, 3)
+  List.filled_by(copies, _ => {
+    longest = if rng.below(3) == 0 { 1500 } else { 20 }
+    rng.below(longest)
+  })
 }
 
-fn BadNetwork.deliver<T: Copy>(edit self, ms: Int) -> List<T> {
-  arrived = @in_flight.filter(((due, _)) => due <= ms).map(((_, message)) => message)
-  @in_flight.retain(((due, _)) => due > ms)
-  arrived
-}
-
-fn letters(tiles: [List<u8>]) -> Text { tiles.map(pixels => "{Char(pixels[0])}").join("") }
-
-// Checks the picture against `words`, which has one for each frame of the run, after every packet.
-fn play_on_bad_network(setup: Setup, words: [Text], seed: u32) {
-  var stream = Stream.new(setup, at(0)), panel = Panel.new(setup.welcome(1), setup.slot_count)
-  var down = BadNetwork<ToPanel> { rng: random.stream(seed, 1) }
-  var up = BadNetwork<Report> { rng: random.stream(seed, 2) }
-  var seen = List<Text>(), ms = 0
-  while not stream.is_finished() {
-    ms += 10
-    expect ms < 600_000
-    for report in up.deliver(ms) { stream.receive(report) }
-    while stream.next_message(at(ms)) is some(message) {
-      // A frame that's yet to be shown is only sent when the panel really holds its tiles.
-      if message is :layout(layout) and layout.number >= panel.shown {
-        expect letters(layout.slots.map(slot => panel.slots[slot].pixels)) == words[layout.number]
-      }
-
-      down.send(message, ms)
-    }
-
-    for message in down.deliver(ms) {
-      if panel.receive(message, at(ms)) is some(report) { up.send(report, ms) }
-      if seen.last() is some(word) { expect letters(panel.picture()) == word }
-    }
-
-    has_changed = panel.advance(at(ms)) is not none
-    if has_changed { seen.push(letters(panel.picture())) }
-    if has_changed or ms % 200 == 0 { up.send(Report { shown: panel.shown }, ms) }
+// `words` has one for each frame of the run.
+fn play_on_bad_network(setup: Setup, words: Str, seed: u32) {
+  var trial = Trial.new(setup, pictures_of_words(words), step_ms: 10), rng = random.stream(seed, 1)
+  while not trial.stream.is_finished() {
+    trial.step(_ => bad_network(edit rng))
+    expect trial.ms < 600_000
   }
 
-  expect seen == words
-
-  // The last frame stays as it is, whatever is still on its way.
-  for message in down.deliver(Int.max_value()) {
-    _ = panel.receive(message, at(ms))
-    expect panel.advance(at(ms + 600_000)) is none and letters(panel.picture()) == words.last()
-  }
+  trial.check_ending()
 }
 
 test "on a bad network, the panel shows every frame and never a wrong tile" (seed: u32) {
@@ -125,7 +88,7 @@ test "on a bad network, the panel shows every frame and never a wrong tile" (see
   words = drawn_words(edit rng, 30, cells: 3, tile_count: 10)
   animation = lettered(words.join(" "))
   setup = Setup.new(animation, Run.new(animation).slots_needed() + rng.below(3), lan, 50)
-  play_on_bad_network(setup, words, seed)
+  play_on_bad_network(setup, words.join(" "), seed)
 }
 
 test "packets that come laps late never change the picture" (seed: u32) {
@@ -134,11 +97,7 @@ test "packets that come laps late never change the picture" (seed: u32) {
   animation = lettered(words.join(" "), lap: Lap { start: 1, end: 5 })
   setup = Setup.new(animation, Run.new(animation, 7).slots_needed(), lan, 50, :laps(7))
   lap = "{words[1..5].join(" ")} "
-  play_on_bad_network(
-    setup,
-    "{words[0]} {lap.repeat(7)}{words[5]}".words().map(word => copy word),
-    seed,
-  )
+  play_on_bad_network(setup, "{words[0]} {lap.repeat(7)}{words[5]}", seed)
 }
 
 test "on a bad network, a run that ends dark is black at its end, and nowhere else" (seed: u32) {
@@ -147,60 +106,8 @@ test "on a bad network, a run that ends dark is black at its end, and nowhere el
   animation = ending_dark(lettered(words.join(" ")))
   setup =
     Setup.new(animation, Run.new(animation, 3).slots_needed() + rng.below(3), lan, 50, :laps(3))
-  play_on_bad_network(setup, words + words + words + ["\0\0\0"], seed)
-}
-
-// A stream and its panel, 5 ms at a time. The link itself is left to the test.
-type Trial {
-  stream: Stream,
-  panel: Panel,
-  down: List<(Int, ToPanel)> = [],  // each with the time at which it arrives
-  up: List<(Int, Report)> = [],
-  tries: Map<List<u8>, Int> = Map(),
-  newest: ToPanel = :ping,
-  older_repeated_ms: Int = 0,  // when any other message was last repeated
-  ms: Int = 0,
-}
-
-fn Trial.new(setup: Setup) -> Trial {
-  Trial { stream: Stream.new(setup, at(0)), panel: Panel.new(setup.welcome(1), setup.slot_count) }
-}
-
-// `delay_ms` returns none to lose a packet. It's given which try a message is, or none for a
-// report.
-fn Trial.step(edit self, delay_ms: fn(Int?) -> Int?) {
-  @ms += 5
-  for (due, report) in @up {
-    if due <= @ms { @stream.receive(report) }
-  }
-
-  @up.retain(((due, _)) => due > @ms)
-  while @stream.next_message(at(@ms)) is some(message) {
-    if message is :ping { continue }
-    edit count = @tries.get_or_insert(wire.encode_to_panel(1, message), 0)
-    count += 1
-    if count == 1 { @newest = message }
-    if message != @newest { @older_repeated_ms = @ms }
-    if delay_ms(count) is some(delay) { @down.push((@ms + delay, message)) }
-  }
-
-  var reports = List<Report>()
-  for (due, message) in @down {
-    if due <= @ms and @panel.receive(message, at(@ms)) is some(report) { reports.push(report) }
-  }
-
-  @down.retain(((due, _)) => due > @ms)
-  if @panel.advance(at(@ms)) is some(change) {
-    run = @stream.ledger.run
-    frame = run.frame(change.number)
-    expect @panel.picture() == frame.cells.map(cell => run.animation.tiles[frame.tiles[cell]])
-    reports.push(Report { shown: @panel.shown })
-  }
-
-  if @ms % 200 == 0 { reports.push(Report { shown: @panel.shown }) }
-  for report in reports {
-    if delay_ms(none) is some(delay) { @up.push((@ms + delay, report)) }
-  }
+  lap = "{words.join(" ")} "
+  play_on_bad_network(setup, "{lap.repeat(3)}\0\0\0", seed)
 }
 
 type Losses = first_tries | outages | scattered_both_ways | receipts
@@ -216,28 +123,32 @@ test "whatever was lost, a panel is playing within a wait and a few round trips 
   one_way_ms = 5 * rng.between(1, 100)
   animation = scrolling(3, columns, rng.between(columns / 2, columns), 1)
   line = Link { speed: 10_000_000, round_trip: 2ms * one_way_ms }
-  var trial =
-    Trial.new(Setup.new(animation, Run.new(animation).slots_needed() + rng.below(40), line, 50))
+  setup = Setup.new(animation, Run.new(animation).slots_needed() + rng.below(40), line, 50)
+  var trial = Trial.new(setup, pictures_of(animation), step_ms: 5)
   limit_ms = max(1000, 4 * one_way_ms + 25) + 5 * 2 * one_way_ms + 100
   (count, up_ms, down_ms) = (rng.between(1, 3), rng.between(50, 500), rng.between(200, 2000))
   var calm_since = 0
   while not trial.stream.is_finished() {
-    (ms, shown) = (trial.ms, trial.panel.shown)
-    trial.step(tries => {
+    (ms, shown) = (trial.ms, trial.changes.size)
+    trial.step(sending => {
+      // A ping does nothing, so losing one is no excuse for a wait.
+      if sending is :to_panel(:ping, _) { return [] }
       is_lost = ms < 12_000 and match losses {
-        :first_tries => tries is some(n) and n <= count
+        :first_tries => sending is :to_panel(_, tries) and tries <= count
         :outages => ms % (up_ms + down_ms) < down_ms
         :scattered_both_ways => rng.below(count + 1) > 0
-        :receipts => tries is none and ms % (up_ms + down_ms) < down_ms
+        :receipts => sending is :report and ms % (up_ms + down_ms) < down_ms
       }
 
       if is_lost { calm_since = ms }
-      if is_lost { none } else { one_way_ms }
+      if is_lost { [] } else { [one_way_ms] }
     })
 
-    if trial.panel.shown > shown { calm_since = ms }
+    if trial.changes.size > shown { calm_since = ms }
     expect ms - calm_since <= limit_ms
   }
+
+  trial.check_ending()
 }
 
 // Answers take fifteen times the wait. Early on some packets are lost or overtaken, which rightly
@@ -249,44 +160,44 @@ test "once answers are merely slow, only the newest message is repeated" (
   var rng = random.new(seed)
   columns = rng.between(1, 8)
   animation = scrolling(120, columns, columns, 1)
-  var trial = Trial.new(Setup.new(animation, rng.between(16, 200), lan, rng.between(5, 12)))
+  setup = Setup.new(animation, rng.between(16, 200), lan, rng.between(5, 12))
+  var trial = Trial.new(setup, pictures_of(animation), step_ms: 5)
+  var newest = ToPanel.ping, older_repeated_ms = 0
   while not trial.stream.is_finished() {
+    var has_repeated_older = false
     is_troubled = trial.ms < 4000
-    trial.step(tries => {
-      usual_ms = if tries is none { 600 } else { 5 }
-      if not is_troubled or rng.below(8) > 0 { return usual_ms }
-      if was_lossy { none } else { usual_ms + rng.below(300) }
+    trial.step(sending => {
+      if sending is :to_panel(message, tries) {
+        if message is :ping { return [] }
+        if tries == 1 { newest = message }
+        if message != newest { has_repeated_older = true }
+      }
+
+      usual_ms = if sending is :report { 600 } else { 5 }
+      if not is_troubled or rng.below(8) > 0 { return [usual_ms] }
+      if was_lossy { [] } else { [usual_ms + rng.below(300)] }
     })
+
+    if has_repeated_older { older_repeated_ms = trial.ms }
   }
 
-  expect trial.older_repeated_ms < 7000 and trial.ms > 10_000
+  expect older_repeated_ms < 7000 and trial.ms > 10_000
+  trial.check_ending()
 }
 
 test "a copy of each load and layout that comes a lap later changes nothing" {
   setup = Setup.new(lettered("aa bb cc"), 2, lan, 5, :laps(3))
-  var stream = Stream.new(setup, at(0)), panel = Panel.new(setup.welcome(1), 2)
-  var down = List<(Int, ToPanel)>(), seen = List<Text>()
-  for ms in 0..3000 {
-    while stream.next_message(at(ms)) is some(message) {
-      down.push((ms, message))
-      if message is :load(_) | :layout(_) { down.push((ms + 600, message)) }
-    }
-
-    for (due, message) in down {
-      if due != ms { continue }
-      if panel.receive(message, at(ms)) is some(report) { stream.receive(report) }
-      seen.push(letters(panel.picture()))
-    }
-
-    if panel.advance(at(ms)) is some(change) {
-      expect change.late_by == 0s
-      stream.receive(Report { shown: panel.shown })
-      seen.push(letters(panel.picture()))
-    }
+  var trial = Trial.new(setup, pictures_of_words("aa bb cc ".repeat(3)), step_ms: 1)
+  while trial.ms < 3000 {
+    trial.step(sending => if sending is :to_panel(:load(_) | :layout(_), _) {
+      [0, 600]
+    } else {
+      [0]
+    })
   }
 
-  seen.dedup()
-  expect seen == ["", "aa", "bb", "cc", "aa", "bb", "cc", "aa", "bb", "cc"] and stream.is_finished()
+  expect trial.changes.all(change => change.late_by == 0s)
+  trial.check_ending()
 }
 
 test "a stream that's restarted in a later lap begins with the opening" {
