@@ -6,26 +6,16 @@ directions, and checks its picture against the animation after every packet. Ten
 played ten times, so that some packets come several laps late. It's served twice, the second time
 with --end-dark.
 """
-import heapq, itertools, os, random, select, socket, struct, subprocess, time
+import heapq, itertools, random, select, socket, struct, time
+from support import HOST, PORT, serving, write_animation
 
 SLOTS, CELLS, PANELS = 12, 6, 8
 LOOP, END, LAPS = 70, 80, 10
-ADDRESS = ("127.0.0.1", int(os.environ["PORT"]))
 rng = random.Random(1)
 in_file = [[rng.randrange(26) for _ in range(CELLS)] for _ in range(150)]
 written_out = in_file[:LOOP] + in_file[LOOP:END] * LAPS + in_file[END:]
 pictures = [[bytes([tile, 1, 2]) for tile in frame] for frame in written_out]
 later, order = [], itertools.count()
-
-
-def write_animation():
-    with open("show.tiles", "w") as out:
-        out.write(f"tile-size 1 1\ngrid {CELLS} 1\n")
-        for tile in range(26):
-            out.write(f"color {chr(97 + tile)} {tile:02x}0102\ntile t{tile}\n{chr(97 + tile)}\n")
-        for number, frame in enumerate(in_file):
-            out.write({LOOP: "loop\n", END: "end\n"}.get(number, ""))
-            out.write("frame\n" + " ".join(f"t{tile}" for tile in frame) + "\n")
 
 
 def unreliably(action, packet):
@@ -40,7 +30,7 @@ class Controller:
     def __init__(self, frames):
         self.frames = frames
         self.socket = socket.socket(socket.AF_INET, socket.SOCK_DGRAM)
-        self.socket.connect(ADDRESS)
+        self.socket.connect((HOST, PORT))
         self.nonce, self.stream = rng.randbytes(8), None
         self.slots, self.queue, self.screen = [(0, b"")] * SLOTS, {}, None
         self.shown, self.due_at, self.speak_at, self.stale_loads = 0, None, 0, 0
@@ -116,21 +106,10 @@ def play(frames):
         action(packet)
 
 
-def serve_and_play(frames, *more_options):
-    options = f"--listen 127.0.0.1:{ADDRESS[1]} --slots {SLOTS} --fps 100 --link 1000000 --round-trip 4ms"
-    server = subprocess.Popen(
-        [os.environ["PROGRAM"], "serve", "show.tiles", "--laps", str(LAPS), *options.split(), *more_options],
-        stdout=subprocess.PIPE,
-        text=True,
-    )
-    try:
-        assert any(line.startswith("listening") for line in server.stdout), "the server didn't start"
-        play(frames)
-    finally:
-        server.terminate()
-    assert server.wait(10) == 0
-
-
-write_animation()
-serve_and_play(pictures)
-serve_and_play(pictures + [[bytes(3)] * CELLS], "--end-dark")
+colors = {chr(97 + tile): f"{tile:02x}0102" for tile in range(26)}
+write_animation("laps.tiles", 1, (CELLS, 1), list(colors), [(1, cells) for cells in in_file], colors, (LOOP, END))
+options = f"--laps {LAPS} --slots {SLOTS} --fps 100 --link 1000000 --round-trip 4ms"
+with serving("laps.tiles", options):
+    play(pictures)
+with serving("laps.tiles", f"{options} --end-dark"):
+    play(pictures + [[bytes(3)] * CELLS])

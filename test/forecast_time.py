@@ -1,53 +1,32 @@
 #!/usr/bin/env python3
 """Times the built program's forecasts of long runs."""
-import os, random, re, resource, subprocess, time
+import random, re, resource, time
+from support import check, serving, write_animation
 
-PROGRAM, ADDRESS = os.environ["PROGRAM"], f"127.0.0.1:{os.environ['PORT']}"
+LIMIT_SECONDS = 20  # for a run of twelve hours
 
 
-def write_animation(name, columns, rows, tile_count, frames):
-    """Takes each frame's beats and its tiles, which are repeated across the grid."""
-    with open(name, "w") as out:
-        out.write(f"tile-size 8 8\ngrid {columns} {rows}\ncolor 0 000000\ncolor 1 ffffff\n")
-        for tile in range(tile_count):
-            out.write(f"tile {tile}\n{tile // 256:08b}\n{tile % 256:08b}\n" + "11111111\n" * 6)
-        for beats, tiles in frames:
-            cells = [str(tile) for tile in tiles] * (columns * rows // len(tiles) + 1)
-            out.write(f"frame {beats}\n")
-            out.writelines(" ".join(cells[y * columns:(y + 1) * columns]) + "\n" for y in range(rows))
+def numbered_tiles(count):
+    return [f"{tile:016b}" + "1" * 48 for tile in range(count)]
+
+
+def repeated_across(grid, tiles):
+    cell_count = grid[0] * grid[1]
+    return (list(tiles) * (cell_count // len(tiles) + 1))[:cell_count]
 
 
 def write_drift(on_screen):
     frames, first = [], 0
     for number in range(3600):
         first += (number % 15 == 0) + 4 * (3500 <= number < 3530)
-        frames.append((1, [(first + (number + cell) % on_screen) % 360 for cell in range(on_screen)]))
-    write_animation("drift.tiles", 40, 30, 360, frames)
-
-
-def check(arguments):
-    result = subprocess.run([PROGRAM, "check", *arguments.split()], capture_output=True, text=True, timeout=20)
-    return result.returncode, result.stdout.splitlines()
-
-
-def serve(arguments):
-    """Returns the lines that come before the server listens, and the seconds that they took."""
-    began, lines = time.monotonic(), []
-    command = [PROGRAM, "serve", *arguments.split(), "--listen", ADDRESS]
-    with subprocess.Popen(command, stdout=subprocess.PIPE, text=True) as server:
-        try:
-            for line in server.stdout:
-                if line.startswith("listening"):
-                    return lines, time.monotonic() - began
-                lines.append(line.rstrip("\n"))
-        finally:
-            server.terminate()
-    raise AssertionError("the server didn't start")
+        tiles = [(first + (number + cell) % on_screen) % 360 for cell in range(on_screen)]
+        frames.append((1, repeated_across((40, 30), tiles)))
+    write_animation("drift.tiles", 8, (40, 30), numbered_tiles(360), frames)
 
 
 def a_day_with_a_late_passage():
     write_drift(48)
-    assert check("drift.tiles --slots 64 --fps 60 --link 900000 --for 12h") == (1, [
+    assert check("drift.tiles", "--slots 64 --fps 60 --link 900000 --for 12h", LIMIT_SECONDS) == (1, [
         "3,600 frames and 360 tiles in 720 laps, lasting 720:00.000 at 60 fps.",
         "It needs 53 of the 64 slots, makes 259,247 loads, and starts after 252 ms.",
         "720 passages would outrun the link:",
@@ -58,21 +37,23 @@ def a_day_with_a_late_passage():
 
 def a_day_with_many_tiles_on_screen():
     write_drift(200)
-    arguments = "drift.tiles --slots 256 --fps 60 --link 2000000 --for 12h"
+    options = "--slots 256 --fps 60 --link 2000000 --for 12h"
     forecast = [
         "3,600 frames and 360 tiles in 720 laps, lasting 720:00.000 at 60 fps.",
         "It needs 205 of the 256 slots, makes 259,399 loads, and starts after 318 ms.",
         "Every frame is on time.",
     ]
-    assert check(arguments) == (0, forecast)
-    lines, seconds = serve(arguments)
-    assert lines == forecast and seconds < 20, (lines, seconds)
+    assert check("drift.tiles", options, LIMIT_SECONDS) == (0, forecast)
+    began = time.monotonic()
+    with serving("drift.tiles", options) as lines:
+        seconds = time.monotonic() - began
+        assert lines == forecast and seconds < LIMIT_SECONDS, (lines, seconds)
 
 
 def a_day_of_slides():
     frames = [(beats, range(128 * n, 128 * n + 128)) for n, beats in enumerate([3599, 1, 3599, 1])]
-    write_animation("slides.tiles", 16, 8, 512, frames)
-    assert check("slides.tiles --slots 256 --fps 60 --link 460800 --laps 360") == (1, [
+    write_animation("slides.tiles", 8, (16, 8), numbered_tiles(512), frames)
+    assert check("slides.tiles", "--slots 256 --fps 60 --link 460800 --laps 360", LIMIT_SECONDS) == (1, [
         "4 frames and 512 tiles in 360 laps, lasting 720:00.000 at 60 fps.",
         "It needs 256 of the 256 slots, makes 184,320 loads, and starts after 1,169 ms.",
         "719 passages would outrun the link:",
@@ -90,7 +71,8 @@ def drawn_run(rng):
     frames_apart, beats, fps = rng.choice([1, 20]), rng.choice([1, 1, 500]), rng.choice([5, 60, 1000])
     there_and_back = [min(number, 600 - number) // frames_apart * new_tiles for number in range(600)]
     frames = [[(first + cell) % 600 for cell in range(on_screen)] for first in there_and_back]
-    write_animation("drawn.tiles", columns, rows, 600, [(beats, tiles) for tiles in frames])
+    frames = [(beats, repeated_across((columns, rows), tiles)) for tiles in frames]
+    write_animation("drawn.tiles", 8, (columns, rows), numbered_tiles(600), frames)
 
     slots = rng.choice([on_screen + new_tiles, 256])
     laps = min(100_000 // (600 + 600 * new_tiles // frames_apart) + 2, 10_000_000 // (600 * beats))
@@ -109,7 +91,8 @@ def any_run_costs_microseconds_for_each_frame_load_and_second():
     for _ in range(40):
         options, frames, seconds = drawn_run(rng)
         before = processor_seconds()
-        forecast = "\n".join(serve(f"drawn.tiles {options}")[0]).replace(",", "")
+        with serving("drawn.tiles", options) as lines:
+            forecast = "\n".join(lines).replace(",", "")
         spent = processor_seconds() - before
         loads = int(re.search(r"makes (\d+) load", forecast)[1])
         seconds += sum(map(int, re.findall(r"by (\d+) ms", forecast))) / 1000
