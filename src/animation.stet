@@ -178,8 +178,6 @@ pub spec fn first_use(frames: [Frame], tile: TileId, start: Int) -> Int {
 }
 
 pub fn Animation.next_use(self, tile: TileId, start: Size) -> Size {
-  claim result == @frames.size or (start <= result and @frames[result].tiles.has(tile))
-  claim every number in start..result { not @frames[number].tiles.has(tile) }
   claim result == first_use(@frames, tile, start)
 
   numbers = @uses[tile]

@@ -9,7 +9,7 @@ data Missing { frame: Size, tile: TileId }
 
 fn is_sooner(a: Missing, b: Missing) -> Bool { (a.frame, a.tile) < (b.frame, b.tile) }
 
-pub data Choice { slot: Size, tile: TileId, for_frame: Size }
+pub data Choice { slot: Size, tile: TileId }
 
 pub type Planner {
   missing: Heap<Missing>,
@@ -22,70 +22,99 @@ pub spec fn holds(slots: [Slot], tile: Int) -> Bool {
 }
 
 // The next frame to use a tile, counting from the one on screen. An empty slot's is never.
-pub spec fn needed_at(books: Ledger, tile: TileId?) -> Int {
+pub spec fn needed_at(ledger: Ledger, tile: TileId?) -> Int {
   if tile is some(id) {
-    animation.first_use(books.run.frames, id, max(books.shown - 1, 0))
+    animation.first_use(ledger.run.frames, id, max(ledger.shown - 1, 0))
   } else {
-    books.run.frames.size
+    ledger.run.frames.size
   }
 }
 
 // Rule 5. No missing tile is needed sooner than the one that's loaded, and no slot's tile is needed
 // later than the one that's replaced.
-pub spec fn is_best_trade(books: Ledger, slot: Int, tile: TileId) -> Bool {
-  0 <= slot < books.slots.size
-    and tile < books.run.animation.tiles.size
-    and not holds(books.slots, tile)
-    and needed_at(books, tile) < needed_at(books, books.slots[slot].tile)
-    and (every other in 0..books.run.animation.tiles.size {
-      holds(books.slots, other) or needed_at(books, tile) <= needed_at(books, other)
+pub spec fn is_best_trade(ledger: Ledger, slot: Int, tile: TileId) -> Bool {
+  0 <= slot < ledger.slots.size
+    and tile < ledger.run.animation.tiles.size
+    and not holds(ledger.slots, tile)
+    and needed_at(ledger, tile) < needed_at(ledger, ledger.slots[slot].tile)
+    and (every other in 0..ledger.run.animation.tiles.size {
+      holds(ledger.slots, other) or needed_at(ledger, tile) <= needed_at(ledger, other)
     })
-    and every other in books.slots {
-      needed_at(books, other.tile) <= needed_at(books, books.slots[slot].tile)
+    and every other in ledger.slots {
+      needed_at(ledger, other.tile) <= needed_at(ledger, ledger.slots[slot].tile)
     }
 }
 
 // No missing tile is needed sooner than any that's in a slot, so no load would help.
-pub spec fn is_stocked(books: Ledger) -> Bool {
-  every tile in 0..books.run.animation.tiles.size {
-    holds(books.slots, tile)
-      or every slot in books.slots { needed_at(books, slot.tile) <= needed_at(books, tile) }
+pub spec fn is_stocked(ledger: Ledger) -> Bool {
+  every tile in 0..ledger.run.animation.tiles.size {
+    holds(ledger.slots, tile)
+      or every slot in ledger.slots { needed_at(ledger, slot.tile) <= needed_at(ledger, tile) }
   }
 }
 
-spec fn remembers(next_uses: [Size], books: Ledger, slots: [Slot]) -> Bool {
+// Each slot's next use is right, unless that frame has passed.
+spec fn remembers(next_uses: [Size], ledger: Ledger, slots: [Slot]) -> Bool {
   next_uses.size == slots.size and every i, slot in slots {
-    next_uses[i] < books.shown - 1 or next_uses[i] == needed_at(books, slot.tile)
+    next_uses[i] < ledger.shown - 1 or next_uses[i] == needed_at(ledger, slot.tile)
   }
 }
 
-// The heap has just the tiles that are still to be used and aren't in `slots`, once each, and what
-// the planner remembers is still so.
-pub spec fn Planner.tracks(self, books: Ledger, slots: [Slot]) -> Bool {
-  items = @missing.items()
-  is_heap(items, is_sooner)
-    and remembers(@next_uses, books, slots)
-    and (if @stocked_at is some(shown) and shown >= books.shown {
-      shown == books.shown and every item in items {
-        every slot in slots { needed_at(books, slot.tile) <= item.frame }
-      }
-    })
-    and (every i, slot in slots {
-      if slot.tile is some(tile) {
-        tile < books.run.animation.tiles.size and every j in 0..i { slots[j].tile != tile }
-      }
-    })
-    and (every item in items {
-      item.tile < books.run.animation.tiles.size
-        and item.frame == needed_at(books, item.tile)
-        and not holds(slots, item.tile)
-        and items.count_of(item) == 1
-    })
-    and every tile in 0..books.run.animation.tiles.size {
-      holds(slots, tile)
-        or needed_at(books, tile) == books.run.frames.size
-        or any item in items { item.tile == tile }
+// Each slot's tile is one of the animation's, and is in no other slot.
+spec fn has_distinct_tiles(ledger: Ledger, slots: [Slot]) -> Bool {
+  every i, slot in slots {
+    if slot.tile is some(tile) {
+      tile < ledger.run.animation.tiles.size and every j in 0..i { slots[j].tile != tile }
     }
+  }
+}
+
+// Each item is a tile that's in no slot, and is listed once, with the frame that needs it next.
+spec fn lists_only_missing(items: [Missing], ledger: Ledger, slots: [Slot]) -> Bool {
+  every item in items {
+    item.tile < ledger.run.animation.tiles.size
+      and item.frame == needed_at(ledger, item.tile)
+      and not holds(slots, item.tile)
+      and items.count_of(item) == 1
+  }
+}
+
+// Each tile that's still to be used is in a slot, or else is listed.
+spec fn lists_all_missing(items: [Missing], ledger: Ledger, slots: [Slot]) -> Bool {
+  every tile in 0..ledger.run.animation.tiles.size {
+    holds(slots, tile)
+      or needed_at(ledger, tile) == ledger.run.frames.size
+      or any item in items { item.tile == tile }
+  }
+}
+
+// No listed tile is needed sooner than any that's in a slot.
+spec fn has_no_trade(items: [Missing], ledger: Ledger, slots: [Slot]) -> Bool {
+  every item in items {
+    every slot in slots { needed_at(ledger, slot.tile) <= item.frame }
+  }
+}
+
+// Finding nothing to load holds good only until another frame is shown. `stocked_at` is a copy of
+// `shown`, which never falls, so once it's behind it can't be mistaken for the present again.
+spec fn Planner.is_rightly_stocked(self, ledger: Ledger, slots: [Slot]) -> Bool {
+  if @stocked_at is some(shown_then) {
+    shown_then < ledger.shown
+      or (shown_then == ledger.shown and has_no_trade(@missing.items(), ledger, slots))
+  } else {
+    true
+  }
+}
+
+// All that the planner keeps is true of the ledger, once that has these slots. They differ from its
+// own only between a choice and its load.
+pub spec fn Planner.tracks(self, ledger: Ledger, slots: [Slot]) -> Bool {
+  is_heap(@missing.items(), is_sooner)
+    and lists_only_missing(@missing.items(), ledger, slots)
+    and lists_all_missing(@missing.items(), ledger, slots)
+    and has_distinct_tiles(ledger, slots)
+    and remembers(@next_uses, ledger, slots)
+    and @is_rightly_stocked(ledger, slots)
 }
 
 pub fn Planner.new(ledger: Ledger) -> Planner {
@@ -156,7 +185,6 @@ pub fn Planner.choose(edit self, ledger: Ledger) -> Choice? {
 
   claim if result is some(choice) {
     is_best_trade(ledger, choice.slot, choice.tile)
-      and choice.for_frame == needed_at(ledger, choice.tile)
   } else {
     is_stocked(ledger)
   }
@@ -203,7 +231,7 @@ pub fn Planner.choose(edit self, ledger: Ledger) -> Choice? {
       == (tile == wanted.tile or (holds(ledger.slots, tile) and ledger.slots[slot].tile != tile))
   }
 
-  Choice { slot, tile: wanted.tile, for_frame: wanted.frame }
+  Choice { slot, tile: wanted.tile }
 }
 
 // The heap is right again once the ledger has the tiles that `choose` planned for.
@@ -218,17 +246,17 @@ pub proof fn stays_on_track(planner: Planner, before: Ledger, planned: [Slot], a
 
 // Once the panel has shown all that it was sent, a planner with nothing to load has every tile of
 // the next frame in a slot. Otherwise the two frames would have more tiles than there are slots.
-pub proof fn never_stalls(planner: Planner, books: Ledger, tile: TileId) {
-  require planner.tracks(books, books.slots) and is_stocked(books)
-  require animation.fits(books.run.frames, books.slots.size)
-  require books.shown < books.run.frames.size and books.run.frames[books.shown].tiles.has(tile)
+pub proof fn never_stalls(planner: Planner, ledger: Ledger, tile: TileId) {
+  require planner.tracks(ledger, ledger.slots) and is_stocked(ledger)
+  require animation.fits(ledger.run.frames, ledger.slots.size)
+  require ledger.shown < ledger.run.frames.size and ledger.run.frames[ledger.shown].tiles.has(tile)
 
-  claim holds(books.slots, tile)
+  claim holds(ledger.slots, tile)
 
-  if not holds(books.slots, tile) {
-    around = animation.tiles_around(books.run.frames, books.shown)
-    prove every slot in books.slots { needed_at(books, slot.tile) <= books.shown }
-    crowd = books.slots + [Slot { tile }]
+  if not holds(ledger.slots, tile) {
+    around = animation.tiles_around(ledger.run.frames, ledger.shown)
+    prove every slot in ledger.slots { needed_at(ledger, slot.tile) <= ledger.shown }
+    crowd = ledger.slots + [Slot { tile }]
     pigeonhole(crowd, slot => slot.tile else tile, around)
   }
 }

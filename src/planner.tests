@@ -10,7 +10,7 @@ fn history(words: Str, slot_count: panel.SlotCount, lap_count: Int = 1) -> Text 
   run = Run.new(lettered(words), lap_count)
   var ledger = Ledger.new(run, slot_count), planner = Planner.new(ledger), events = List<Text>()
   for number in 0..run.frame_count {
-    while planner.choose(ledger) is some(Choice { slot, tile, .. }) {
+    while planner.choose(ledger) is some(Choice { slot, tile }) {
       before = ledger.slots[slot].tile.map(old_tile => "{letter(old_tile)}>") else "+"
       events.push("{before}{letter(tile)}")
       load = ledger.load(slot, tile)
@@ -73,9 +73,9 @@ test "every choice is the one that reading ahead gives" (pairs: Pairs, spare: Sp
       choice = planner.choose(ledger)
       expect (choice is not none) == (soonest < furthest)
 
-      Choice { slot, tile, for_frame } = choice else break
+      Choice { slot, tile } = choice else break
       expect absent.has(tile) and frames_until(words, on_screen, tile) == soonest
-      expect for_frame == soonest and frames_until(words, on_screen, held[slot]) == furthest
+      expect frames_until(words, on_screen, held[slot]) == furthest
       load = ledger.load(slot, tile)
       ledger.confirm(load.slot, load.version)
     }
