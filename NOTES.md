@@ -30,16 +30,12 @@
   such, the one that's played first.
 
 ### The forecast
-- `serve` prints the forecast and then plays, even if some passages would be late.
 - The speed that `check` suggests keeps time, and the next one up doesn't, with the same `--laps`,
   `--for` and `--end-dark`. So with `--for`, a lower speed is tried with the fewer laps that it takes.
-- A speed below the suggested one may be late.
 - `--for` goes by the run's length with no frame late. Late frames make it last longer.
 - In a passage's line, a lap's number has no commas, just as a frame's has none.
 
 ### Panels
-- Panels don't play in step. Each plays the run from its first frame when it joins, and has a link of
-  its own. One that joins again starts afresh.
 - The server saves nothing, and reads the animation only when it starts.
 - A panel with more slots than `--slots` is sent only that many tiles at a time, so that the forecast
   holds for it. One with fewer is turned away.
@@ -52,8 +48,6 @@
   first report.
 
 ### Sending
-- In a passage that outruns the link, the frame on screen stays there, and the rest of the run plays that
-  much later.
 - A load doesn't wait for a quieter moment. A tile that takes longer to send than the 8 queued frames
   last holds up their successors, even if a long still frame comes before it's needed. The forecast
   reports that.
