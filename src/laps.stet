@@ -106,7 +106,7 @@ pub fn Run.new(animation: Frozen<Animation>, lap_count: LapCount = 1) -> Run fai
 
   lap = animation.lap
   Run {
-    animation: animation,
+    animation,
     lap_count,
     frame_count: animation.frames.size + (lap_count - 1) * lap.size(),
     frames: proof_only(written_out(animation.frames, lap, lap_count)),

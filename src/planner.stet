@@ -157,6 +157,7 @@ fn find_furthest(edit next_uses: List<Size>, ledger: Ledger, frame: Size) -> Siz
 
   var found: Size? = none, furthest = frame
   for slot in 0..ledger.slots.size {
+    // This holds for the slots that are skipped too, since their tiles are needed before `frame`.
     invariant every other in 0..slot { needed_at(ledger, ledger.slots[other].tile) <= furthest }
     invariant if found is some(best) {
       best < slot
